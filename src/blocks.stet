@@ -1,0 +1,63 @@
+// How plants are grouped into blocks, and pairs of plants into tiles.
+
+// Plants are numbered from 0 in the order of the input, and so are blocks.
+pub type Plant = Size
+pub type Block = Size
+pub type Count = Size where it >= 1
+
+// How many blocks a helper may hold. With fewer than two, it couldn't compare different blocks.
+pub type BlockLimit = Size where it >= 2
+
+// The unit of work: every pair with one plant in each of two blocks, or with both in one.
+pub data Tile { low: Block, high: Block } where low <= high
+
+pub fn Tile.needs(self, block: Block) -> Bool { block == @low or block == @high }
+
+pub data Layout { plant_count: Size, block_size: Count }
+
+pub fn Layout.block_count(self) -> Size { @plant_count.ceil_div(@block_size) }
+
+pub fn Layout.first_plant(self, block: Block) -> Plant { block * @block_size }
+
+// The last block may be smaller than the others.
+pub fn Layout.size_of(self, block: Block) -> Count {
+  min(@block_size, @plant_count - @first_plant(block))
+}
+
+pub fn Layout.pair_count(self, tile: Tile) -> Int {
+  rows = @size_of(tile.low)
+  if tile.low == tile.high { rows * (rows - 1) / 2 } else { rows * @size_of(tile.high) }
+}
+
+pub fn Layout.tile_of(self, first: Plant, second: Plant) -> Tile {
+  require first < second < @plant_count
+
+  // No pair falls outside the tiles that are scheduled.
+  claim result.high < @block_count()
+
+  Tile { low: first / @block_size, high: second / @block_size }
+}
+
+// Returns where a pair comes in its tile's answer, which is ordered by first plant, then by second.
+pub fn Layout.position_in_tile(self, first: Plant, second: Plant) -> Int {
+  tile = @tile_of(first, second)
+  (row, column) = (first % @block_size, second % @block_size)
+  position = row * @size_of(tile.high) + column
+
+  // Within one block, each row leaves out the columns up to and including its own.
+  if tile.low == tile.high { position - (row + 1) * (row + 2) / 2 } else { position }
+}
+
+test "each pair has a position of its own, and together they fill each tile" {
+  layout = Layout { plant_count: each(0..12), block_size: each(1..6) }
+  var filled = Map<Tile, Int>()
+  for first in 0..layout.plant_count {
+    for second in first + 1..layout.plant_count {
+      edit count = filled.get_or_insert(layout.tile_of(first, second), 0)
+      expect layout.position_in_tile(first, second) == count
+      count += 1
+    }
+  }
+
+  for tile, count in filled { expect layout.pair_count(tile) == count }
+}
