@@ -1,0 +1,69 @@
+// The order of the work, which decides how often blocks have to be loaded.
+//
+// A helper that can hold c blocks keeps a band of c - 1 of them in place, and passes each later
+// block through the one slot that's left. Each such load then allows c - 1 comparisons, which is
+// the most that any load can.
+import ./blocks { Block, BlockLimit, Tile }
+
+// Tiles for one helper to compare in turn. The next one is last, so that taking it is cheap.
+pub type Route = List<Tile>
+
+// Returns a route for each band. The longest is last, as it should be started first.
+pub fn plan(block_count: Size, limit: BlockLimit) -> List<Route> {
+  var routes = List<Route>(), first = 0
+  while first < block_count {
+    end = min(first + limit - 1, block_count)
+    routes.push(band_route(first, end, block_count))
+    first = end
+  }
+
+  routes.reverse()
+  routes
+}
+
+// A route begins with the tiles inside its band. It then goes from the last block back toward the
+// band, so that it ends on a block that the next band needs.
+fn band_route(first: Block, end: Block, block_count: Size) -> Route {
+  var route = List<Tile>()
+  for high in end..block_count {
+    for low in reverse first..end { route.push(Tile { low, high }) }
+  }
+
+  for high in reverse first..end {
+    for low in reverse first..high + 1 { route.push(Tile { low, high }) }
+  }
+
+  route
+}
+
+// Returns the block that the route needs last, or never. This is Belady's rule, which leads to the
+// fewest loads for a given route.
+pub fn needed_last(take candidates: List<Block>, route: Route) -> Block {
+  require not candidates.is_empty()
+
+  for tile in reverse route {
+    for block in [tile.low, tile.high] {
+      if candidates.size == 1 { return candidates[0] }
+      if candidates.find(block) is some(at) { _ = candidates.remove(at) }
+    }
+  }
+
+  candidates[0]
+}
+
+// Both halves of a route need its band, so a split costs up to `limit - 1` extra loads. It pays
+// only if it moves at least that many comparisons to a helper that would be idle.
+pub fn is_worth_splitting(route: Route, limit: BlockLimit) -> Bool { route.size / 2 >= limit - 1 }
+
+test "every tile is in exactly one route" {
+  block_count = each(0..12)
+  tiles = plan(block_count, each(2..6)).flat_map(route => route)
+  expect tiles.all(tile => tile.high < block_count)
+  expect tiles.size == block_count * (block_count + 1) / 2 and Set.of(tiles).size == tiles.size
+}
+
+test "the block to drop is the one that's needed last, or never" {
+  route: Route = [Tile { low: 1, high: 9 }, Tile { low: 2, high: 3 }]
+  expect needed_last([2, 1, 3], route) == 1
+  expect needed_last([1, 2, 7], route) == 7
+}
