@@ -1,0 +1,61 @@
+// The tiles that no helper has started, and how they move from one helper to another.
+import ./blocks { BlockLimit, Count, Tile }
+import ./routes { Route }
+
+// Helpers are numbered from 0.
+pub type Helper = Size
+
+// The first `helper_count` routes are the helpers' own, and the rest are unclaimed.
+pub type Backlog { helper_count: Count, limit: BlockLimit, routes: List<Route> }
+
+pub fn Backlog.new(block_count: Size, helper_count: Count, limit: BlockLimit) -> Backlog {
+  Backlog {
+    helper_count,
+    limit,
+    routes: List.filled(helper_count, List<Tile>()) + routes.plan(block_count, limit),
+  }
+}
+
+pub fn Backlog.is_empty(self) -> Bool { @routes.all(route => route.is_empty()) }
+
+pub fn Backlog.route_of(self, helper: Helper) -> read Route { @routes[helper] }
+
+// Removes and returns the helper's next tile. When its route has ended, it gets an unclaimed one,
+// or else part of another helper's. `is_slow` has an item for each helper.
+pub fn Backlog.next(edit self, helper: Helper, is_slow: [Bool]) -> Tile? {
+  require helper < @helper_count
+
+  if @routes[helper].is_empty() {
+    if @routes.size > @helper_count {
+      _ = @routes.swap_remove(helper)  // The last unclaimed route takes the empty one's place.
+    } else if @choose_donor(is_slow) is some(donor) {
+      @split(donor, helper)
+    }
+  }
+
+  @routes[helper].pop()
+}
+
+// A slow helper gives up work however little it has left, even though that costs loads.
+fn Backlog.choose_donor(self, is_slow: [Bool]) -> Helper? {
+  List
+    .filled_by(@helper_count, helper => helper)
+    .filter(helper => is_slow[helper] or routes.is_worth_splitting(@routes[helper], @limit))
+    .max_by(helper => @routes[helper].size)
+}
+
+// The donor keeps the half that it would do first, which needs the blocks that it holds now.
+fn Backlog.split(edit self, donor: Helper, receiver: Helper) {
+  var later = replace(edit @routes[donor], [])
+  @routes[donor] = later.split_off(later.size.ceil_div(2))
+  @routes[receiver].append(later)
+}
+
+// Makes `tile` the helper's next one again.
+pub fn Backlog.put_back(edit self, helper: Helper, tile: Tile) { @routes[helper].push(tile) }
+
+// Hands the helper's whole route to whichever helper next needs one.
+pub fn Backlog.release(edit self, helper: Helper) {
+  route = replace(edit @routes[helper], [])
+  if not route.is_empty() { @routes.push(route) }
+}
