@@ -59,3 +59,7 @@ pub fn Backlog.release(edit self, helper: Helper) {
   route = replace(edit @routes[helper], [])
   if not route.is_empty() { @routes.push(route) }
 }
+
+pub fn Backlog.take_all(edit self) -> List<Tile> {
+  replace(edit @routes, List.filled(@helper_count, List<Tile>())).flat_map(route => route)
+}

@@ -9,16 +9,30 @@ pub type Action = start | send(Step)
 // What a helper says it has done. For a comparison, that includes where its scores were put.
 pub type Report = ready | loaded(Block) | dropped(Block) | compared(Tile, offset: Size)
 
-// A helper's process is started only when there's a tile for it.
-type ProcessState = absent | starting | ready
+// A helper's process is started only when there's a tile for it, and never again once it's retired.
+type ProcessState = absent | starting | ready | retired
 
-type Seat { holdings: Holdings, process: ProcessState = :absent, tile: Tile? = none }
+type Seat {
+  holdings: Holdings,
+  process: ProcessState = :absent,
+  tile: Tile? = none,
+  failed_starts: Size = 0,
+}
 
 fn Seat.can_take_action(self) -> Bool {
   @process is :absent | :ready and @holdings.awaiting is none
 }
 
-pub type Schedule { pub readonly ledger: Ledger, backlog: Backlog, seats: List<Seat> }
+// A tile is given up once it has cost this many helpers, and a helper is retired once it has failed
+// to start this many times in a row. Together those make every run end.
+const max_attempts = 3
+
+pub type Schedule {
+  pub readonly ledger: Ledger,
+  backlog: Backlog,
+  seats: List<Seat>,
+  losses: Map<Tile, Int> = Map(),  // How many helpers were lost while they worked on each tile.
+}
 
 pub fn Schedule.new(block_count: Size, helper_count: Count, limit: BlockLimit) -> Schedule {
   Schedule {
@@ -66,7 +80,46 @@ fn Seat.accept(edit self, report: Report) -> Bool {
     :compared(tile, _) => @holdings.confirm(:compare(tile))
   }
 
-  if is_expected { @process = :ready }
+  if is_expected {
+    @process = :ready
+    @failed_starts = 0
+  }
 
   is_expected
+}
+
+// Records that the helper's process has ended, and offers its unfinished work to every helper,
+// including its own replacement.
+pub fn Schedule.lose(edit self, helper: Helper, cause: Failure) {
+  // A helper that ends before it's ready has seen nothing of its tile, which isn't to blame.
+  was_ready = @seats[helper].process is :ready
+  unfinished = @unsettled_tile(@seats[helper])
+  @seats[helper].vacate()
+  if unfinished is some(tile) {
+    if was_ready { @losses.increment(tile) }
+    @retry_or_give_up(helper, tile, cause)
+  }
+
+  @backlog.release(helper)
+  if @seats.all(seat => seat.process is :retired) {
+    for tile in @backlog.take_all() { @ledger.settle(tile, :failed(:no_helper)) }
+  }
+}
+
+fn Seat.vacate(edit self) {
+  failed_starts = if @process is :starting { @failed_starts + 1 } else { 0 }
+  process: ProcessState = if failed_starts >= max_attempts { :retired } else { :absent }
+  self = Seat { holdings: Holdings.new(@holdings.limit), process, failed_starts }
+}
+
+fn Schedule.retry_or_give_up(edit self, helper: Helper, tile: Tile, cause: Failure) {
+  if @has_attempts_left(tile) {
+    @backlog.put_back(helper, tile)
+  } else {
+    @ledger.settle(tile, :failed(cause))
+  }
+}
+
+fn Schedule.has_attempts_left(self, tile: Tile) -> Bool {
+  (@losses.get(tile) else 0) < max_attempts
 }

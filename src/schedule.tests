@@ -1,5 +1,3 @@
-import ./blocks { Block }
-
 // A helper as it sees itself, which checks each request against what it really holds.
 type FakeHelper { is_running: Bool = false, held: Set<Block> = Set(), owed: Action? = none }
 
@@ -58,6 +56,18 @@ fn Team.answer(edit self, helper: Helper) {
   expect @schedule.accept(helper, report)
 }
 
+fn Team.kill(edit self, helper: Helper, cause: Failure) {
+  if not @helpers[helper].is_running { return }
+  @helpers[helper] = FakeHelper {}
+  @schedule.lose(helper, cause)
+}
+
+fn Team.failures(self) -> Map<Tile, Failure> {
+  Map.of_pairs(@schedule.ledger.outcomes.filter_map((tile, outcome) => {
+    if outcome is :failed(cause) { (tile, cause) } else { none }
+  }))
+}
+
 // Runs to the end, with `act` playing each helper that owes an answer.
 fn Team.finish_with(edit self, act: fn(edit Team, Helper)) {
   while not @schedule.is_finished() {
@@ -114,4 +124,61 @@ test "an answer that wasn't asked for is refused, and settles nothing" {
     each(:ready, :loaded(1), :compared(Tile { low: 0, high: 0 }, 0)),
   )
   expect team.schedule.ledger.outcomes.is_empty()
+}
+
+test "a block that kills every helper fails its own tiles, and no others" {
+  var team = Team.new(5, each(1..4), each(2..5))
+  team.finish_with((edit playing, helper) => {
+    if playing.helpers[helper].owed is some(:send(:load(2))) {
+      playing.kill(helper, :died)
+    } else {
+      playing.answer(helper)
+    }
+  })
+
+  expect team.failures().size == 5
+  expect team.failures().all((tile, cause) => tile.needs(2) and cause is :died)
+}
+
+test "one helper does the work of those that can't start" {
+  var team = Team.new(5, 3, 3)
+  survivor = each(0..3)
+  team.finish_with((edit playing, helper) => {
+    if helper == survivor { playing.answer(helper) } else { playing.kill(helper, :died) }
+  })
+
+  expect team.failures().is_empty()
+}
+
+test "if no helper can start, every tile says so" {
+  var team = Team.new(4, each(1..4), 2)
+  team.finish_with((edit playing, helper) => playing.kill(helper, :died))
+  expect team.failures().count((_, cause) => cause is :no_helper) == 10
+}
+
+type Few = Int where 0 <= it < 4
+type Event = answer(Few, times: Few) | kill(Few)
+
+test "whatever the helpers do, and in any order, each tile gets one outcome" (
+  extra_blocks: Few,
+  extra_room: Few,
+  events: List<Event>,
+  repeats: Few,
+) {
+  var team = Team.new(2 + extra_blocks, 4, 2 + extra_room)
+  for _ in 0..=4 * repeats {
+    for event in events {
+      team.dispatch()
+      match event {
+        :answer(helper, times) => for _ in 0..=times {
+          team.answer(helper)
+          team.dispatch()
+        }
+        :kill(helper) => team.kill(helper, :died)
+      }
+    }
+  }
+
+  team.finish()
+  if not events.any(event => event is :kill(_)) { expect team.failures().is_empty() }
 }
