@@ -51,10 +51,13 @@ fn Schedule.unsettled_tile(self, seat: Seat) -> Tile? {
   if @ledger.is_settled(tile) { none } else { tile }
 }
 
-// Returns none if the helper is busy, or there's nothing for it to do at present.
-pub fn Schedule.next_action(edit self, helper: Helper) -> Action? {
+// Returns none if the helper is busy, or there's nothing for it to do at present. `is_slow` says
+// which helpers have owed an answer for longer than the user is willing to wait.
+pub fn Schedule.next_action(edit self, helper: Helper, is_slow: [Bool]) -> Action? {
   if not @seats[helper].can_take_action() { return none }
-  tile = try (@unsettled_tile(@seats[helper]) else @backlog.next(helper, @seats.map(_ => false)))
+  tile = try (@unsettled_tile(@seats[helper])
+    else @backlog.next(helper, is_slow)
+    else @stalled_tile(is_slow))
   edit seat = @seats[helper]
   seat.tile = tile
   if seat.process is :absent {
@@ -63,6 +66,22 @@ pub fn Schedule.next_action(edit self, helper: Helper) -> Action? {
   }
 
   :send(seat.holdings.request(tile, @backlog.route_of(helper)))
+}
+
+// Returns a tile that only slow helpers are working on. They carry on beside the helper that stands
+// in for them, and the first answer counts. Each stand-in uses an attempt, or helpers could take
+// turns for ever on a tile that hangs them all.
+fn Schedule.stalled_tile(self, is_slow: [Bool]) -> Tile? {
+  for seat in @seats {
+    tile = @unsettled_tile(seat) else continue
+    workers =
+      List.filled_by(@seats.size, helper => helper).filter(helper => @seats[helper].tile == tile)
+    if workers.all(helper => is_slow[helper]) and workers.size < @attempts_left(tile) {
+      return tile
+    }
+  }
+
+  none
 }
 
 // Returns false, and changes nothing, if the report isn't the answer that the helper owed.
@@ -113,13 +132,12 @@ fn Seat.vacate(edit self) {
 }
 
 fn Schedule.retry_or_give_up(edit self, helper: Helper, tile: Tile, cause: Failure) {
-  if @has_attempts_left(tile) {
+  if @seats.any(seat => seat.tile == tile) { return }  // Another helper may still finish it.
+  if @attempts_left(tile) > 0 {
     @backlog.put_back(helper, tile)
   } else {
     @ledger.settle(tile, :failed(cause))
   }
 }
 
-fn Schedule.has_attempts_left(self, tile: Tile) -> Bool {
-  (@losses.get(tile) else 0) < max_attempts
-}
+fn Schedule.attempts_left(self, tile: Tile) -> Int { max_attempts - (@losses.get(tile) else 0) }

@@ -1,5 +1,10 @@
 // A helper as it sees itself, which checks each request against what it really holds.
-type FakeHelper { is_running: Bool = false, held: Set<Block> = Set(), owed: Action? = none }
+type FakeHelper {
+  is_running: Bool = false,
+  held: Set<Block> = Set(),
+  owed: Action? = none,
+  is_slow: Bool = false,
+}
 
 type Team {
   schedule: Schedule,
@@ -17,7 +22,7 @@ fn Team.new(block_count: Size, helper_count: Count, limit: BlockLimit) -> Team {
 
 fn Team.dispatch(edit self) {
   for helper in 0..@helpers.size {
-    action = @schedule.next_action(helper) else continue
+    action = @schedule.next_action(helper, @helpers.map(other => other.is_slow)) else continue
     edit fake = @helpers[helper]
     expect fake.owed is none and fake.is_running == (action is not :start)
     match action {
@@ -37,6 +42,7 @@ fn Team.dispatch(edit self) {
 fn Team.answer(edit self, helper: Helper) {
   edit fake = @helpers[helper]
   action = fake.owed.take() else return
+  fake.is_slow = false
   report: Report = match action {
     :start => :ready
     :send(:load(block)) => {
@@ -54,6 +60,10 @@ fn Team.answer(edit self, helper: Helper) {
   }
 
   expect @schedule.accept(helper, report)
+}
+
+fn Team.stall(edit self, helper: Helper) {
+  @helpers[helper].is_slow = @helpers[helper].owed is not none
 }
 
 fn Team.kill(edit self, helper: Helper, cause: Failure) {
@@ -156,8 +166,39 @@ test "if no helper can start, every tile says so" {
   expect team.failures().count((_, cause) => cause is :no_helper) == 10
 }
 
+test "the others finish the work of a helper that stalls at any point" {
+  var team = Team.new(6, each(2, 3), each(2, 4)), answers_left = each(0..25)
+  team.finish_with((edit playing, helper) => {
+    if helper == 0 { answers_left -= 1 }
+    if helper == 0 and answers_left < 0 { playing.stall(helper) } else { playing.answer(helper) }
+  })
+
+  expect team.failures().is_empty()
+
+  // Its answer, or its death, comes too late to change anything.
+  settled = team.schedule.ledger.outcomes
+  if each(true, false) { team.answer(0) } else { team.kill(0, :timed_out) }
+  expect team.schedule.ledger.outcomes == settled
+}
+
+test "a tile that hangs every helper is tried three times, and then given up" {
+  bad = Tile { low: 0, high: 1 }
+  var team = Team.new(3, each(1..6), 2), waited = [0; 5], tries = 0
+  team.finish_with((edit playing, helper) => {
+    if playing.helpers[helper].owed != Action.send(:compare(bad)) { return playing.answer(helper) }
+    playing.stall(helper)
+    waited[helper] += 1
+    if waited[helper] % 50 == 0 {
+      playing.kill(helper, :timed_out)
+      tries += 1
+    }
+  })
+
+  expect tries == 3 and team.failures() == Map.of_pairs([(bad, Failure.timed_out)])
+}
+
 type Few = Int where 0 <= it < 4
-type Event = answer(Few, times: Few) | kill(Few)
+type Event = answer(Few, times: Few) | stall(Few) | kill(Few)
 
 test "whatever the helpers do, and in any order, each tile gets one outcome" (
   extra_blocks: Few,
@@ -174,6 +215,7 @@ test "whatever the helpers do, and in any order, each tile gets one outcome" (
           team.answer(helper)
           team.dispatch()
         }
+        :stall(helper) => team.stall(helper)
         :kill(helper) => team.kill(helper, :died)
       }
     }
