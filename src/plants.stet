@@ -1,0 +1,80 @@
+// The candidate parents. Only their names stay in memory: the input is read once, a plant at a
+// time, into a scratch file of equal-sized records, so a block is one range of that file.
+import csv
+import io
+import system
+import ./genotype { Genotype, Ploidy }
+
+pub type Plants {
+  pub readonly names: List<Text> = [],
+  pub readonly marker_count: Size = 0,
+  pub readonly record_bytes: Size = 0,
+  pub readonly records: io.File,
+}
+
+pub data InvalidInput { line: Int, problem: LogLine }
+
+const header: List<Text> = ["plant", "ploidy", "calls"]
+
+// Reads CSV from `input`. `records` has to be an empty file.
+pub fn Plants.read(take input: io.Reader, take records: io.File) -> Plants {
+  var plants = Plants { records }, seen = Set<Text>(), rows = csv.line_reader(',')
+  rows.max_row_bytes = system.no_limit
+  if not next_row(edit input, edit rows) or rows.row != header {
+    fail InvalidInput { line: max(rows.line, 1), problem: "expected the header plant,ploidy,calls" }
+  }
+
+  while next_row(edit input, edit rows) {
+    plants.add(rows.row, rows.line)
+    if not seen.add(rows.row[0]) {
+      fail InvalidInput { line: rows.line, problem: "there's already a plant named {rows.row[0]}" }
+    }
+  }
+
+  plants
+}
+
+// Moves `rows` to the next row that isn't blank. Returns false at the end of the input.
+fn next_row(edit input: io.Reader, edit rows: csv.LineReader) -> Bool {
+  while input.read_line() is some(line) {
+    var found = rows.add_line(line)
+
+    // A row ends with its line, so that a stray quote can't draw the whole file into memory.
+    if found is :need_input { found = rows.end() }
+    match found {
+      :row => return true
+      :need_input => {}
+      :invalid(kind) => fail InvalidInput { line: rows.line, problem: "{kind.message()}" }
+    }
+  }
+
+  false
+}
+
+fn Plants.add(edit self, row: [Text], line: Int) {
+  [name, ploidy_text, calls] = row
+    else fail InvalidInput { line, problem: "expected a name, a ploidy and the calls" }
+
+  if name.is_blank() { fail InvalidInput { line, problem: "the plant has no name" } }
+  ploidy = parse_ploidy(ploidy_text)
+    else fail InvalidInput { line, problem: "expected a ploidy from 1 to 9" }
+  if calls.is_empty() {
+    fail InvalidInput { line, problem: "the plant has no calls" }
+  }
+
+  if not @names.is_empty() and calls.size != @marker_count {
+    fail InvalidInput { line, problem: "expected {@marker_count} calls, but found {calls.size}" }
+  }
+
+  plant = Genotype.parse(ploidy, calls) catch e {
+    fail InvalidInput { line, problem: "call {e.marker} isn't a dot or a digit from 0 to {ploidy}" }
+  }
+
+  record = plant.encode()
+  @records.add(record)
+  @names.push(name)
+  @marker_count = calls.size
+  @record_bytes = record.size
+}
+
+fn parse_ploidy(text: Str) -> Ploidy? { Ploidy.of(try text.parse_digits(10)) }

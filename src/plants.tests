@@ -1,0 +1,42 @@
+import system { FakeDisk }
+
+with Fs, Disk, FileInfo, FileControl = FakeDisk.new()
+
+fn read_text(text: Str) -> Plants {
+  Fs.files["plants.csv"] = copy text.bytes
+  Plants.read(io.reader("plants.csv"), io.open_to_write("records"))
+}
+
+test "plants are packed in order, from CSV as a spreadsheet or R writes it" {
+  plants = read_text(
+    "\u{feff}\"plant\",ploidy,calls\r\n\"Pisang, Lilin\",2,012\r\n\r\nMbwazirume,3,\"3.0\""
+  )
+  expect plants.names == ["Pisang, Lilin", "Mbwazirume"]
+  expect plants.marker_count == 3 and plants.record_bytes == 3
+  expect plants.records.read_all() == [2, 0x10, 0xf2, 3, 0xf3, 0xf0]
+}
+
+test "a file without the header is refused, so that its first plant isn't lost" {
+  expect read_text(each("", "a,2,01\n")) fails InvalidInput { line: 1, .. }
+}
+
+test "a mistake is reported with its line" {
+  (row, expected) = each(
+    ("b,2", "expected a name, a ploidy and the calls"),
+    (" ,2,01", "the plant has no name"),
+    ("b,0,00", "expected a ploidy from 1 to 9"),
+    ("b,258,00", "expected a ploidy from 1 to 9"),
+    ("b,2,", "the plant has no calls"),
+    ("b,2,0", "expected 2 calls, but found 1"),
+    ("b,2,03", "call 2 isn't a dot or a digit from 0 to 2"),
+    ("a,2,01", "there's already a plant named a"),
+    ("\"b,2,01\nc\",2,01", "quote"),
+  )
+
+  _ = read_text("plant,ploidy,calls\na,2,01\n\n{row}\n") catch InvalidInput(e) {
+    expect e.line == 4 and "{e.problem}".contains(expected)
+    return
+  }
+
+  panic("the row was accepted")
+}
