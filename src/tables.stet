@@ -1,0 +1,85 @@
+// The two tables that a run writes.
+import csv
+import ./blocks { Count }
+import ./genotype { MarkerCount, Similarity, max_score }
+import ./partners { Shortlist }
+import ./results { Results, Verdict }
+
+// A spreadsheet would read an empty cell as zero.
+const missing = "NA"
+
+pub data Totals { scored: Int = 0, unscored: Int = 0, shortlists: List<Shortlist> }
+
+// Writes a row for each pair, and ranks the partners in the same pass.
+pub fn write_scores<E>(
+  names: [Text],
+  found: Results,
+  min_shared: MarkerCount,
+  partner_count: Count,
+  add: fn([u8]) fails E,
+) -> Totals {
+  var totals = Totals { shortlists: List.filled(names.size, Shortlist.new()) }
+  cells = names.map(name => name_cell(name))
+  add("plant_a,plant_b,relatedness,shared_markers,failure\n")
+  found.each_pair(min_shared, (first, second, verdict) => {
+    add("{cells[first]},{cells[second]},{verdict_cells(verdict)}\n")
+    totals.shortlists[first].offer(second, verdict, partner_count)
+    totals.shortlists[second].offer(first, verdict, partner_count)
+    if verdict is :scored(_) { totals.scored += 1 } else { totals.unscored += 1 }
+  })
+
+  totals
+}
+
+// A plant that has no scored partner still gets a row, so that it can't be overlooked.
+pub fn write_partners<E>(names: [Text], shortlists: [Shortlist], add: fn([u8]) fails E) {
+  cells = names.map(name => name_cell(name))
+  add("plant,rank,partner,relatedness,shared_markers,unscored_partners\n")
+  for plant, shortlist in shortlists {
+    if shortlist.partners.is_empty() {
+      add("{cells[plant]},{missing},,{missing},{missing},{shortlist.unscored}\n")
+    }
+
+    for index, partner in shortlist.partners {
+      ranked = "{index + 1},{cells[partner.plant]},{similarity_cells(partner.similarity)}"
+      add("{cells[plant]},{ranked},{shortlist.unscored}\n")
+    }
+  }
+}
+
+// Names are the only cells that may need quotes.
+fn name_cell(name: Text) -> Text {
+  var row = ""
+  csv.add_exact_row(edit row, [name], ',', :lf)
+  row.trim_suffix("\n")
+}
+
+fn verdict_cells(verdict: Verdict) -> Text {
+  // A pair without a score never has a number in its place.
+  claim if verdict is not :scored(_) { result.starts_with("NA,") }
+
+  match verdict {
+    :scored(similarity) => "{similarity_cells(similarity)},"
+    :too_few_markers(shared) => "{missing},{shared},too few shared markers"
+    :failed(cause) => "{missing},{missing},{cause.message}"
+  }
+}
+
+fn similarity_cells(similarity: Similarity) -> Text {
+  score = similarity.score
+  "{score / max_score}.{(score % max_score).zero_pad(6)},{similarity.shared_markers}"
+}
+
+expect verdict_cells(:scored(Similarity { score: 0, shared_markers: 7 })) == "0.000000,7,"
+expect verdict_cells(:scored(Similarity { score: 1_000_000, shared_markers: 7 })) == "1.000000,7,"
+expect verdict_cells(:too_few_markers(0)) == "NA,0,too few shared markers"
+expect verdict_cells(:failed(:timed_out)) == "NA,NA,helper timed out"
+
+test "every plant is in the partners' table, even one without a score" {
+  var first = Shortlist.new(), second = Shortlist.new(), written = List<u8>()
+  first.offer(1, :scored(Similarity { score: 50_000, shared_markers: 9 }), 1)
+  second.offer(0, :failed(:died), 1)
+  write_partners(["a", `b, "wild"`], [first, second], row => written.extend(row))
+  expect written.utf8_lossy().lines()[1..]
+    == [`a,1,"b, ""wild""",0.050000,9,0`, `"b, ""wild""",NA,,NA,NA,1`]
+}
