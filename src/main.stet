@@ -1,19 +1,107 @@
-// The command line. `parents helper` compares the blocks of plants that it's sent.
+// The command line. `parents score` does a whole run, and starts copies of `parents helper` for it.
 import cli
+import file_changes
+import file_trees
 import io
-import ./blocks { BlockLimit }
+import system
+import tasks
+import unix
+import ./blocks { BlockLimit, Count }
+import ./genotype { MarkerCount }
 import ./helper
+import ./plants { InvalidInput, Plants }
+import ./runner
+import ./tables
 
 // Scores how closely every pair of banana plants is related.
 type Subcommand =
-  | helper(HelperOptions)  // answer load, drop and compare requests from standard input
+  | score(plants: cli.FileOrDash, ScoreOptions)  // score every pair, and rank each plant's partners
+  | helper(HelperOptions)                        // answer load, drop and compare requests
+
+data ScoreOptions {
+  out: cli.File,                // a new folder, for scores.csv and partners.csv
+  partners: Count = 5,          // how many partners to list for each plant
+  min_shared: MarkerCount = 1,  // the fewest shared markers that give a score
+  helpers: HelperCount?,        // how many helpers to run, if not one for each CPU
+  max_blocks: BlockLimit = 4,   // how many blocks a helper may hold
+  block_size: Count = 32,       // how many plants are in a block
+}
+
+// Each helper takes a process, and Linux has no more process ids than this.
+type HelperCount = Int where 1 <= it <= 4_194_304
 
 data HelperOptions {
   max_blocks: BlockLimit,  // refuse to hold more blocks than this
 }
 
 Subcommand is cli.Cli
+ScoreOptions is cli.Cli { out as "-o --out FOLDER" }
 HelperOptions is cli.Cli
+
+data Summary { scored: Int, unscored: Int, block_count: Int, traffic: runner.Traffic }
+
+// The file has no name, so it's gone however the run ends. /tmp is often in memory, which is short.
+fn scratch_file() -> io.File {
+  file_changes.create_unnamed("{Env.get("TMPDIR") else "/var/tmp"}")
+}
+
+fn fill_folder(
+  edit folder: file_trees.TreeWriter,
+  input: cli.FileOrDash,
+  options: ScoreOptions,
+) -> Summary {
+  candidates = Plants.read(io.reader_or_stdin(input.path()), scratch_file())
+  team = runner.Options {
+    helper_count: options.helpers else Process.cpus().size,
+    max_blocks: options.max_blocks,
+    block_size: options.block_size,
+  }
+
+  (found, traffic) = runner.run(team, candidates, scratch_file())
+  var totals = tables.Totals { shortlists: [] }
+  folder.add_file("scores.csv", add => {
+    totals = tables.write_scores(candidates.names, found, options.min_shared, options.partners, add)
+  })
+
+  folder.add_file(
+    "partners.csv",
+    add => tables.write_partners(candidates.names, totals.shortlists, add),
+  )
+  Summary {
+    scored: totals.scored,
+    unscored: totals.unscored,
+    block_count: found.layout.block_count(),
+    traffic,
+  }
+}
+
+// The whole run is inside the save, so a folder that can't be made is found before any work is
+// done.
+fn score(input: cli.FileOrDash, options: ScoreOptions) -> Summary {
+  var summary: Summary? = none
+  limits = system.TreeOptions { max_total_bytes: Size.largest(), mode: 0o666 }
+  file_trees.save_tree_with(options.out.path(), limits, (edit folder) => {
+    summary = fill_folder(edit folder, input, options)
+  })
+
+  summary else panic("a save that succeeds has filled its folder")
+}
+
+fn run_score(input: cli.FileOrDash, options: ScoreOptions) -> u8 {
+  Summary { scored, unscored, block_count, traffic } = score(input, options) catch e {
+    return match e {
+      InvalidInput(invalid) => io.report(2, "parents: line {invalid.line}: {invalid.problem}")
+      else => io.report(2, "parents: {e}")
+    }
+  }
+
+  Console.print("{scored.with_noun("pair", "pairs")} scored, {unscored} without a score")
+  loads = traffic.loads.with_noun("load", "loads")
+  Console.print(
+    "{block_count.with_noun("block", "blocks")}, {loads}, {traffic.bytes.with_commas()} bytes of plants sent"
+  )
+  if unscored == 0 { 0 } else { 1 }
+}
 
 fn run_helper(options: HelperOptions) -> u8 {
   helper.serve(options.max_blocks) catch e {
@@ -29,6 +117,7 @@ fn run_helper(options: HelperOptions) -> u8 {
 fn main() -> u8 {
   subcommand = cli.read<Subcommand>("parents") catch e { return cli.report(e) }
   match subcommand {
+    :score(input, options) => run_score(input, options)
     :helper(options) => run_helper(options)
   }
 }

@@ -1,5 +1,5 @@
 // These tests run the real main on a simulated machine.
-import server/scenarios { CommandResult, run_command }
+import server/scenarios { CommandResult, read_file, run_command, write_file }
 
 // A load of diploid plants with two markers each, which are packed in one byte.
 fn load(block: Int, plants: [u8]) -> List<u8> {
@@ -45,5 +45,94 @@ test "a helper refuses what it should never be asked" with scenarios {
     expect_refusal("load 1 1 3\n", "same number of markers")
     expect_refusal(load(1, [0x03]), "record is invalid")
     expect_refusal("peel 1\n", "isn't a request")
+  })
+}
+
+const garden = """
+  plant,ploidy,calls
+  Calcutta 4,2,0012
+  Pisang Lilin,2,2210
+  Mbwazirume,3,03.3
+  1201K-1,4,0124
+  """
+
+const garden_scores: List<Text> = [
+  "plant_a,plant_b,relatedness,shared_markers,failure",
+  "Calcutta 4,Pisang Lilin,0.250000,4,",
+  "Calcutta 4,Mbwazirume,0.666667,3,",
+  "Calcutta 4,1201K-1,0.937500,4,",
+  "Pisang Lilin,Mbwazirume,0.333333,3,",
+  "Pisang Lilin,1201K-1,0.312500,4,",
+  "Mbwazirume,1201K-1,0.750000,3,",
+]
+
+fn in_garden(scene: fn()) {
+  scenarios.run(
+    main,
+    autostart: false,
+    files: [("plants.csv", garden), ("/var/tmp/other", "")],
+    other_programs: _ => main(),
+    scene,
+  )
+}
+
+fn rows_of(path: Str) -> List<Text> {
+  (read_file(path) else panic("{path} is missing")).lines().map(line => "{line}")
+}
+
+test "a run writes both tables" with scenarios {
+  in_garden(() => {
+    expect run_command("score plants.csv --out out --partners 1") == CommandResult {
+      stdout: "6 pairs scored, 0 without a score\n1 block, 1 load, 12 bytes of plants sent\n",
+    }
+
+    expect rows_of("out/scores.csv") == garden_scores
+    expect rows_of("out/partners.csv") == [
+      "plant,rank,partner,relatedness,shared_markers,unscored_partners",
+      "Calcutta 4,1,Pisang Lilin,0.250000,4,0",
+      "Pisang Lilin,1,Calcutta 4,0.250000,4,0",
+      "Mbwazirume,1,Pisang Lilin,0.333333,3,0",
+      "1201K-1,1,Pisang Lilin,0.312500,4,0",
+    ]
+  })
+}
+
+test "the scores don't depend on the blocks or the helpers" with scenarios {
+  in_garden(() => {
+    shape = "--block-size {each(1..4)} --helpers {each(1, 3)} --max-blocks {each(2, 3)}"
+    ran = run_command("score - -o out {shape}", input: garden)
+    expect ran.exit_code == 0 and ran.stderr == ""
+    expect rows_of("out/scores.csv") == garden_scores
+  })
+}
+
+test "a pair with too few shared markers says so, and isn't ranked" with scenarios {
+  in_garden(() => {
+    expect run_command("score plants.csv --out out --min-shared 4").exit_code == 1
+    expect rows_of("out/scores.csv")[2] == "Calcutta 4,Mbwazirume,NA,3,too few shared markers"
+    expect rows_of("out/partners.csv").filter(row => row.contains("Mbwazirume"))
+      == ["Mbwazirume,NA,,NA,NA,3"]
+  })
+}
+
+test "fewer than two plants make no pairs" with scenarios {
+  in_garden(() => {
+    input = "plant,ploidy,calls\n{each("", "alone,2,01\n")}"
+    expect run_command("score - --out out", input: input).exit_code == 0
+    expect rows_of("out/scores.csv") == garden_scores[..1]
+  })
+}
+
+test "bad input writes nothing, and earlier results are never replaced" with scenarios {
+  in_garden(() => {
+    expect run_command("score - --out out", input: "{garden}\nshort,2,0")
+      == CommandResult { exit_code: 2, stderr: "parents: line 6: expected 4 calls, but found 1\n" }
+
+    expect run_command("score missing.csv --out out").exit_code == 2
+    expect read_file("out/scores.csv") is none
+
+    write_file("out/scores.csv", "last year's")
+    expect run_command("score plants.csv --out out").exit_code == 2
+    expect read_file("out/scores.csv") == "last year's"
   })
 }

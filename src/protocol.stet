@@ -44,6 +44,9 @@ pub fn Reply.line(self) -> Text {
   }
 }
 
+// Returns a size that no valid reply exceeds, so that a helper can't fill the scheduler's memory.
+pub fn max_reply_bytes(pair_count: Size) -> Size { 64 + 32 * pair_count }
+
 pub fn Reply.parse(line: [u8]) -> Reply? {
   words = (try line.utf8()).split(' ').list()
   match words {
@@ -85,6 +88,8 @@ test "a request reads back as it was written" (request: Request) {
 
 test "a reply reads back as it was written" (reply: Reply) {
   expect Reply.parse(reply.line().trim_end()) == reply
+  expect reply.line().size
+    <= max_reply_bytes(if reply is :scores(_, pairs) { pairs.size } else { 0 })
 }
 
 test "a blank or impossible score spoils the reply, and isn't read as zero" {

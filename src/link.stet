@@ -1,0 +1,61 @@
+// The pipes to one helper's process.
+import children { Children }
+import io
+import streams
+import ./backlog { Helper }
+import ./protocol { Reply, Request }
+
+// A block is sent in pieces of this size, so the scheduler never holds a whole one.
+pub const piece_bytes = 256 << 10
+
+pub data InvalidReply {}
+
+// What's still to be sent is `unsent`, and then the records file from `next_byte` to `end_byte`.
+pub unique type Link {
+  helper: Helper,
+  lines: streams.LineReader,
+  unsent: List<u8> = [],
+  next_byte: Size = 0,
+  end_byte: Size = 0,
+}
+
+pub fn Link.new(helper: Helper, max_reply_bytes: Size) -> Link {
+  Link { helper, lines: streams.LineReader.new_fail_fast(max_reply_bytes) }
+}
+
+pub fn Link.queue(edit self, request: Request) { @unsent.extend(request.line()) }
+
+// Makes this range of the records file follow the request that was just queued.
+pub fn Link.queue_records(edit self, offset: Size, size: Size) {
+  (@next_byte, @end_byte) = (offset, offset + size)
+}
+
+fn Link.is_sending(self) -> Bool { not @unsent.is_empty() or @next_byte < @end_byte }
+
+// Sends as much as there's room for, without waiting. Call it again when the pipe is writable.
+pub fn Link.send_more(edit self, edit processes: Children<Helper>, records: io.File) {
+  while @is_sending() {
+    if @unsent.is_empty() {
+      @unsent = records.read_exact(@next_byte, min(piece_bytes, @end_byte - @next_byte))
+        else panic("every plant has a record")
+      @next_byte += @unsent.size
+    }
+
+    // If the pipe is closed, the helper's exit or its time limit will follow.
+    if processes.send(@helper, @unsent) is :full | :closed { return }
+    @unsent.clear()
+  }
+}
+
+// Takes the next whole reply from the bytes that have arrived.
+pub fn Link.next_reply(edit self, edit arrived: List<u8>) -> Reply? {
+  has_line = @lines.next_from_buffer(edit arrived, false) catch streams.LineTooLong(_) {
+    fail InvalidReply {}
+  }
+
+  if not has_line { return none }
+
+  // A helper can't have loaded a block that hasn't all been sent.
+  if @is_sending() { fail InvalidReply {} }
+  Reply.parse(@lines.line()) else fail InvalidReply {}
+}
