@@ -19,13 +19,18 @@ type Subcommand =
   | helper(HelperOptions)                        // answer load, drop and compare requests
 
 data ScoreOptions {
-  out: cli.File,                // a new folder, for scores.csv and partners.csv
-  partners: Count = 5,          // how many partners to list for each plant
-  min_shared: MarkerCount = 1,  // the fewest shared markers that give a score
-  helpers: HelperCount?,        // how many helpers to run, if not one for each CPU
-  max_blocks: BlockLimit = 4,   // how many blocks a helper may hold
-  block_size: Count = 32,       // how many plants are in a block
+  out: cli.File,                 // a new folder, for scores.csv and partners.csv
+  partners: Count = 5,           // how many partners to list for each plant
+  min_shared: MarkerCount = 1,   // the fewest shared markers that give a score
+  helpers: HelperCount?,         // how many helpers to run, if not one for each CPU
+  max_blocks: BlockLimit = 4,    // how many blocks a helper may hold
+  block_size: Count = 32,        // how many plants are in a block
+  patience: Wait = 2s,           // share a helper's work out if an answer takes this long
+  timeout: Wait = 10m,           // replace a helper if an answer takes this long
+  helper_program: cli.Setting?,  // the helper to run, if not this program's own
 }
+
+type Wait = Duration where it > 0s
 
 // Each helper takes a process, and Linux has no more process ids than this.
 type HelperCount = Int where 1 <= it <= 4_194_304
@@ -35,7 +40,11 @@ data HelperOptions {
 }
 
 Subcommand is cli.Cli
-ScoreOptions is cli.Cli { out as "-o --out FOLDER" }
+
+ScoreOptions is cli.Cli {
+  out as "-o --out FOLDER", helper_program as "--helper-program PROGRAM"
+}
+
 HelperOptions is cli.Cli
 
 data Summary { scored: Int, unscored: Int, block_count: Int, traffic: runner.Traffic }
@@ -55,6 +64,9 @@ fn fill_folder(
     helper_count: options.helpers else Process.cpus().size,
     max_blocks: options.max_blocks,
     block_size: options.block_size,
+    patience: options.patience,
+    timeout: options.timeout,
+    program: options.helper_program,
   }
 
   (found, traffic) = runner.run(team, candidates, scratch_file())

@@ -1,4 +1,5 @@
 // These tests run the real main on a simulated machine.
+import exec { Script, ScriptStep }
 import server/scenarios { CommandResult, read_file, run_command, write_file }
 
 // A load of diploid plants with two markers each, which are packed in one byte.
@@ -134,5 +135,87 @@ test "bad input writes nothing, and earlier results are never replaced" with sce
     write_file("out/scores.csv", "last year's")
     expect run_command("score plants.csv --out out").exit_code == 2
     expect read_file("out/scores.csv") == "last year's"
+  })
+}
+
+// With the default block size the garden is one tile, so these helpers know what they'll be asked.
+fn script_after_load(last_step: ScriptStep) -> Script {
+  Script {
+    steps: [
+      :stdout("ready\n"),
+      :read_until("load 0 4 3\n"),
+      :stdout("loaded 0\n"),
+      :read_until("compare 0 0\n"),
+      last_step,
+      :sleep(1s),
+    ],
+  }
+}
+
+table Mishap      | step: ScriptStep                      | failure: Str {
+  exits           | :sleep(0s)                            | "helper died"
+  exits_mid_line  | :stdout("scores 0 0 - - - - - 1:1")   | "helper died"
+  hangs           | :sleep(24h)                           | "helper timed out"
+  babbles         | :stdout("banana\n")                   | "helper sent an invalid reply"
+  floods          | :stdout("x".repeat(1000))             | "helper sent an invalid reply"
+  skips_a_pair    | :stdout("scores 0 0 - - - - -\n")     | "helper sent an invalid reply"
+  adds_a_pair     | :stdout("scores 0 0 - - - - - - -\n") | "helper sent an invalid reply"
+  invents_markers | :stdout("scores 0 0 - - - - - 0:5\n") | "helper sent an invalid reply"
+  invents_a_tile  | :stdout("scores 0 9 -\n")             | "helper sent an invalid reply"
+  repeats_itself  | :stdout("loaded 0\n")                 | "helper sent an invalid reply"
+}
+
+test "a helper that goes wrong is replaced, and changes no score" with scenarios {
+  in_garden(() => {
+    Exec.register_once("/proc/self/exe", script_after_load(each(Mishap.all).step))
+    ran = run_command("score plants.csv --out out --helpers 1 --timeout 20s")
+    expect ran.exit_code == 0 and ran.stderr.starts_with("parents: helper 1 ")
+    expect rows_of("out/scores.csv") == garden_scores
+  })
+}
+
+test "if every helper goes wrong, each pair says how" with scenarios {
+  in_garden(() => {
+    mishap = each(Mishap.all)
+    Exec.register("faulty", script_after_load(mishap.step))
+    ran = run_command("score plants.csv --out out --helper-program faulty --timeout 20s")
+    expect ran.exit_code == 1 and ran.stderr.lines().size == 3
+    expect rows_of("out/scores.csv").count(row => row.ends_with(",NA,NA,{mishap.failure}")) == 6
+    expect rows_of("out/partners.csv").count(row => row.ends_with(",NA,,NA,NA,3")) == 4
+  })
+}
+
+test "if no helper can be started, each pair says so" with scenarios {
+  in_garden(() => {
+    Exec.register("faulty", each(Script { runnable: false }, Script { code: 1 }))
+    expect run_command("score plants.csv --out out --helper-program faulty").exit_code == 1
+    expect rows_of("out/scores.csv").count(row => row.ends_with("no helper could be started")) == 6
+  })
+}
+
+test "an idle helper stands in for a slow one, long before its time limit" with scenarios {
+  in_garden(() => {
+    stuck = each(script_after_load(:sleep(24h)), Script { steps: [:sleep(24h)] })
+    Exec.register_once("/proc/self/exe", stuck)
+    start = Clock.monotonic()
+    ran = run_command("score plants.csv --out out --helpers 2 --patience 30s")
+    expect ran.exit_code == 0 and 30s <= Clock.monotonic() - start < 31s
+    expect rows_of("out/scores.csv") == garden_scores
+  })
+}
+
+test "any helper can be killed at any moment, while others work" with scenarios {
+  in_garden(() => {
+    ran = simulate(only: [:process_crash], () => {
+      run_command("score plants.csv --out out --helpers 2 --block-size 2 --max-blocks 2")
+    })
+
+    if scenarios.current_failure() is some(:process_crash(process))
+        and process.words().has("score") {
+      return
+    }
+
+    expect ran.exit_code == 0
+    expect rows_of("out/scores.csv") == garden_scores
   })
 }

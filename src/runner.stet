@@ -1,5 +1,6 @@
 // The event loop. It carries out the schedule's actions, and tells it what the helpers do.
 import children { Children }
+import cli
 import exec
 import io
 import tasks
@@ -14,7 +15,14 @@ import ./protocol { Reply }
 import ./results { Results, ScoreFile }
 import ./schedule { Report, Schedule }
 
-pub data Options { helper_count: Count, max_blocks: BlockLimit, block_size: Count }
+pub data Options {
+  helper_count: Count,
+  max_blocks: BlockLimit,
+  block_size: Count,
+  patience: Duration,
+  timeout: Duration,
+  program: cli.Setting?,
+}
 
 // What went through the pipes.
 pub data Traffic { loads: Int = 0, bytes: Int = 0 }
@@ -26,7 +34,8 @@ unique type Runner {
   scores: ScoreFile,
   schedule: Schedule,
   processes: Children<Helper>,
-  links: Map<Helper, Link> = Map(),  // A helper that's being stopped has none.
+  links: Map<Helper, Link> = Map(),             // A helper that's being stopped has none.
+  slow_at: Map<Helper, MonotonicTime> = Map(),  // This has the helpers that owe an answer.
   traffic: Traffic = Traffic {},
 }
 
@@ -45,8 +54,10 @@ pub fn run(options: Options, candidates: Plants, take scratch: io.File) -> (Resu
 
   while not runner.schedule.is_finished() {
     if tasks.cancel_reason() is some(reason) { fail reason }
-    runner.dispatch()
-    runner.processes.wait()
+    now = Clock.monotonic()
+    runner.dispatch(now)
+    patience = runner.time_until_slow(now)
+    tasks.limit_waits(patience, () => runner.processes.wait())
     while take runner.processes.next() is some(event) { runner.handle(event) }
   }
 
@@ -54,15 +65,32 @@ pub fn run(options: Options, candidates: Plants, take scratch: io.File) -> (Resu
   (Results { layout, ledger: runner.schedule.ledger, scores: take runner.scores }, runner.traffic)
 }
 
-fn Runner.dispatch(edit self) {
-  is_slow = List.filled(@options.helper_count, false)
+// The loop has to wake when another helper turns slow, since an idle one may then take its work.
+fn Runner.time_until_slow(self, now: MonotonicTime) -> Duration {
+  soonest = @slow_at.values().filter(time => time > now).min() else return forever
+  soonest - now
+}
+
+fn Runner.dispatch(edit self, now: MonotonicTime) {
+  is_slow = List.filled_by(
+    @options.helper_count,
+    helper => @slow_at.get(helper) is some(time) and time <= now,
+  )
   for helper in 0..is_slow.size {
     match @schedule.next_action(helper, is_slow) {
       some(:start) => @start(helper)
       some(:send(step)) => @send(helper, step)
-      none => {}
+      none => continue
     }
+
+    @slow_at[helper] = now + @options.patience
+    @processes.set_time_limit(helper, @options.timeout)
   }
+}
+
+fn Options.command(self) -> Command {
+  program = @program else return "/proc/self/exe helper --max-blocks {@max_blocks}"
+  "{program.setting()} helper --max-blocks {@max_blocks}"
 }
 
 fn Runner.start(edit self, helper: Helper) {
@@ -74,7 +102,7 @@ fn Runner.start(edit self, helper: Helper) {
     input_permit: exec.any_input(),
   }
 
-  started = exec.start("/proc/self/exe helper --max-blocks {@options.max_blocks}", setup)
+  started = exec.start(@options.command(), setup)
   if not @processes.add(helper, started) { panic("a helper is only replaced after it has exited") }
 
   block_size = @layout.size_of(0)
@@ -112,6 +140,7 @@ fn Runner.handle(edit self, take event: children.Event<Helper>) {
       (cause, description) = explain(ending.status)
       Log.line("parents: helper {helper + 1} {description}")
       _ = @links.swap_remove(helper)
+      _ = @slow_at.swap_remove(helper)
       @schedule.lose(helper, cause)
     }
     :error(_, _) => panic("a helper's standard error isn't piped")
@@ -122,6 +151,8 @@ fn Runner.receive(edit self, helper: Helper, take arrived: List<u8>) {
   if not @links.has(helper) { return }
   while @links[helper].next_reply(edit arrived) is some(reply) {
     if not @schedule.accept(helper, @report_for(reply)) { fail InvalidReply {} }
+    _ = @slow_at.swap_remove(helper)
+    @processes.set_time_limit(helper, forever)
   }
 }
 
