@@ -3,6 +3,7 @@ import cli
 import file_changes
 import file_trees
 import io
+import sockets
 import system
 import tasks
 import unix
@@ -101,6 +102,7 @@ fn score(input: cli.FileOrDash, options: ScoreOptions) -> Summary {
 
 fn run_score(input: cli.FileOrDash, options: ScoreOptions) -> u8 {
   Summary { scored, unscored, block_count, traffic } = score(input, options) catch e {
+    if tasks.is_canceled() { return io.report(2, "parents: interrupted") }
     return match e {
       InvalidInput(invalid) => io.report(2, "parents: line {invalid.line}: {invalid.problem}")
       else => io.report(2, "parents: {e}")
@@ -113,6 +115,14 @@ fn run_score(input: cli.FileOrDash, options: ScoreOptions) -> u8 {
     "{block_count.with_noun("block", "blocks")}, {loads}, {traffic.bytes.with_commas()} bytes of plants sent"
   )
   if unscored == 0 { 0 } else { 1 }
+}
+
+// A signal cancels the run, which then ends its helpers and removes its unfinished folder.
+fn run_score_until_signal(input: cli.FileOrDash, options: ScoreOptions) -> u8 {
+  (exit_code, received) =
+    sockets.until_signal([:int, :term, :hup], 5s, () => run_score(input, options))
+  if received is some(signal) { Signals.exit_with_signal(signal) }
+  exit_code
 }
 
 fn run_helper(options: HelperOptions) -> u8 {
@@ -129,7 +139,7 @@ fn run_helper(options: HelperOptions) -> u8 {
 fn main() -> u8 {
   subcommand = cli.read<Subcommand>("parents") catch e { return cli.report(e) }
   match subcommand {
-    :score(input, options) => run_score(input, options)
+    :score(input, options) => run_score_until_signal(input, options)
     :helper(options) => run_helper(options)
   }
 }

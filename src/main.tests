@@ -210,12 +210,35 @@ test "any helper can be killed at any moment, while others work" with scenarios 
       run_command("score plants.csv --out out --helpers 2 --block-size 2 --max-blocks 2")
     })
 
-    if scenarios.current_failure() is some(:process_crash(process))
-        and process.words().has("score") {
-      return
-    }
-
+    if ran.exit_code == 137 { return }  // The scheduler itself was killed, as in the next test.
     expect ran.exit_code == 0
     expect rows_of("out/scores.csv") == garden_scores
+  })
+}
+
+test "whatever fails, both tables are there and whole, or neither is" with scenarios {
+  in_garden(() => {
+    ran = simulate(() => run_command("score plants.csv --out out --helpers 1"))
+    if read_file("out/scores.csv") is none {
+      expect ran.exit_code > 1 and read_file("out/partners.csv") is none
+    } else if rows_of("out/scores.csv") == garden_scores {
+      expect ran.exit_code != 1 and rows_of("out/partners.csv").size == 13
+    } else {
+      // Only the loss of three helpers can fail the garden's one tile.
+      expect ran.exit_code != 0 and ran.stderr.count("parents: helper 1 ") >= 3
+      expect rows_of("out/scores.csv").count(row => row.contains(",NA,NA,")) == 6
+      expect rows_of("out/partners.csv").size == 5
+    }
+  })
+}
+
+test "of two runs at once for the same folder, just one writes it" with scenarios {
+  in_garden(() => {
+    codes = simulate(only: [], () => tasks.map([1, 2], partners => {
+      run_command("score plants.csv --out out --partners {partners}").exit_code
+    }))
+
+    expect codes.sorted() == [0, 2]
+    expect rows_of("out/partners.csv").size == if codes[0] == 0 { 5 } else { 9 }
   })
 }

@@ -1,5 +1,76 @@
 #!/bin/sh
+# Tests the built program, $PROGRAM, with real processes, pipes and signals.
 set -eu
+mkdir scratch
+export TMPDIR="$PWD/scratch"
 
-printf 'load 0 2 2\n\002\000\002\041compare 0 0\n' | "$PROGRAM" helper --max-blocks 2 > replies
-printf 'ready\nloaded 0\nscores 0 0 250000:2\n' | diff - replies
+# wait_for TEST...: waits up to ten seconds for the test to pass.
+wait_for() {
+  for _ in $(seq 100); do
+    if "$@"; then return; fi
+    sleep 0.1
+  done
+  echo "still not true: $*"
+  exit 1
+}
+
+all_gone() {
+  for pid in $(cat pids); do
+    if [ -e "/proc/$pid/exe" ]; then return 1; fi
+  done
+}
+
+# 12 plants, in blocks that are several times the size of a pipe.
+awk 'BEGIN {
+  print "plant,ploidy,calls"
+  for (plant = 0; plant < 12; plant++) {
+    printf "p%d,2,", plant
+    for (marker = 0; marker < 400000; marker++) printf "%d", int(rand() * 3)
+    print ""
+  }
+}' > plants.csv
+
+score() { "$PROGRAM" score plants.csv --block-size 3 --max-blocks 2 --helpers 3 "$@"; }
+score --out healthy
+
+# The first helper that starts runs $MISHAP, and the others are healthy.
+cat > flaky <<'END'
+#!/bin/sh
+echo $$ >> pids
+if mkdir first 2> /dev/null; then eval "$MISHAP"; exit; fi
+exec "$PROGRAM" "$@"
+END
+chmod +x flaky
+
+for MISHAP in \
+  'echo ready; head -c 100000 > /dev/null; kill -KILL $$' \
+  'echo ready; head -c 100000 > /dev/null; kill -STOP $$' \
+  'echo ready; exec 0<&-; sleep 600 & echo $! >> pids; wait' \
+  'echo ready; read -r _ block _; echo "loaded $block"; sleep 600' \
+  'echo ready; cat /dev/zero'
+do
+  export MISHAP
+  rm -rf first troubled
+  score --out troubled --helper-program ./flaky --patience 100ms
+  diff -r healthy troubled
+  wait_for all_gone
+done
+
+# However the scheduler is ended, it leaves no helper and no table.
+export MISHAP='echo ready; touch stuck; sleep 600'
+for ending in KILL:137 TERM:143; do
+  rm -rf first stuck
+  "$PROGRAM" score plants.csv --out ended --helpers 1 --helper-program ./flaky &
+  scheduler=$!
+  wait_for test -e stuck
+  kill "-${ending%:*}" $scheduler
+  status=0
+  wait $scheduler || status=$?
+  test $status = "${ending#*:}"
+  test ! -e ended
+  wait_for all_gone
+done
+
+# The second of those runs also cleared away the first one's unfinished folder.
+test -z "$(ls -A | grep '^\.')"
+test -z "$(ls -A scratch)"
