@@ -3,10 +3,10 @@
 // Plants are numbered from 0 in the order of the input, and so are blocks.
 pub type Plant = Size
 pub type Block = Size
-pub type Count = Size where it >= 1
+pub type Count = Int where it >= 1
 
 // How many blocks a helper may hold. With fewer than two, it couldn't compare different blocks.
-pub type BlockLimit = Size where it >= 2
+pub type BlockLimit = Int where it >= 2
 
 // The unit of work: every pair with one plant in each of two blocks, or with both in one.
 pub data Tile { low: Block, high: Block } where low <= high

@@ -23,7 +23,7 @@ data ScoreOptions {
   out: cli.File,                 // a new folder, for scores.csv and partners.csv
   partners: Count = 5,           // how many partners to list for each plant
   min_shared: MarkerCount = 1,   // the fewest shared markers that give a score
-  helpers: HelperCount?,         // how many helpers to run, if not one for each CPU
+  helpers: Count?,               // how many helpers to run, if not one for each CPU
   max_blocks: BlockLimit = 4,    // how many blocks a helper may hold
   block_size: Count = 32,        // how many plants are in a block
   patience: Wait = 2s,           // share a helper's work out if an answer takes this long
@@ -32,9 +32,6 @@ data ScoreOptions {
 }
 
 type Wait = Duration where it > 0s
-
-// Each helper takes a process, and Linux has no more process ids than this.
-type HelperCount = Int where 1 <= it <= 4_194_304
 
 data HelperOptions {
   max_blocks: BlockLimit,  // refuse to hold more blocks than this
@@ -52,7 +49,13 @@ data Summary { scored: Int, unscored: Int, block_count: Int, traffic: runner.Tra
 
 // The file has no name, so it's gone however the run ends. /tmp is often in memory, which is short.
 fn scratch_file() -> io.File {
-  file_changes.create_unnamed("{Env.get("TMPDIR") else "/var/tmp"}")
+  folder: Path = if Env.get("TMPDIR") is some(chosen) and not chosen.is_empty() {
+    "{chosen}"
+  } else {
+    "/var/tmp"
+  }
+
+  file_changes.create_unnamed(folder)
 }
 
 fn fill_folder(
@@ -62,7 +65,7 @@ fn fill_folder(
 ) -> Summary {
   candidates = Plants.read(io.reader_or_stdin(input.path()), scratch_file())
   team = runner.Options {
-    helper_count: options.helpers else Process.cpus().size,
+    helper_count: min(options.helpers else Process.cpus().size, max(candidates.names.size, 1)),
     max_blocks: options.max_blocks,
     block_size: options.block_size,
     patience: options.patience,

@@ -116,6 +116,14 @@ test "a pair with too few shared markers says so, and isn't ranked" with scenari
   })
 }
 
+test "options far beyond the input's size, or an empty TMPDIR, do no harm" with scenarios {
+  in_garden(() => {
+    option = each("--helpers", "--block-size", "--max-blocks", "--partners")
+    ran = run_command("TMPDIR= score plants.csv --out out {option} {Int.max_value()}")
+    expect ran.exit_code == 0 and rows_of("out/scores.csv") == garden_scores
+  })
+}
+
 test "fewer than two plants make no pairs" with scenarios {
   in_garden(() => {
     input = "plant,ploidy,calls\n{each("", "alone,2,01\n")}"

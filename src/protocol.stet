@@ -67,7 +67,7 @@ pub fn Reply.parse(line: [u8]) -> Reply? {
 
 fn parse_size(word: Str) -> Size? { Size.of(try word.parse_digits(10)) }
 
-fn parse_count(word: Str) -> Count? { Count.of(try parse_size(word)) }
+fn parse_count(word: Str) -> Count? { Count.of(try word.parse_digits(10)) }
 
 fn parse_tile(low_word: Str, high_word: Str) -> Tile? {
   (low, high) = (try parse_size(low_word), try parse_size(high_word))
