@@ -1,0 +1,75 @@
+#!/usr/bin/env python3
+"""Runs the built program on large inputs, and compares its tables with a plain version's."""
+import csv
+import itertools
+import os
+import random
+import subprocess
+from collections import Counter
+from fractions import Fraction
+
+rng = random.Random(1)
+
+
+def make_plants(count, markers, missing_in_256):
+    plants = []
+    for number in range(count):
+        ploidy = rng.choice([2, 3, 4])
+        to_call = bytes(
+            ord(".") if byte < missing_in_256 else ord("0") + byte % (ploidy + 1)
+            for byte in range(256)
+        )
+        plants.append((f"p{number}", ploidy, rng.randbytes(markers).translate(to_call).decode()))
+    return plants
+
+
+def plain_row(first, second):
+    (name_a, ploidy_a, calls_a), (name_b, ploidy_b, calls_b) = first, second
+    shared = distance = 0
+    for (a, b), count in Counter(zip(calls_a, calls_b)).items():
+        if "." not in (a, b):
+            shared += count
+            distance += count * abs(Fraction(int(a), ploidy_a) - Fraction(int(b), ploidy_b))
+    if shared == 0:
+        return [name_a, name_b, "NA", "0", "too few shared markers"]
+    return [name_a, name_b, f"{float(round(1 - distance / shared, 6)):.6f}", str(shared), ""]
+
+
+def check(folder, plants, recompute_every, options=()):
+    """Checks that each pair has one row, that some rows are right, and all the partners."""
+    text = "plant,ploidy,calls\n" + "".join("%s,%d,%s\n" % plant for plant in plants)
+    command = [os.environ["PROGRAM"], "score", "-", "--out", folder, *options]
+    ran = subprocess.run(command, input=text.encode(), env={**os.environ, "TMPDIR": os.getcwd()})
+
+    scored = {name: [] for name, _, _ in plants}
+    expected_code = 0
+    with open(f"{folder}/scores.csv") as file:
+        rows = itertools.islice(csv.reader(file), 1, None)
+        pairs = itertools.combinations(plants, 2)
+        for number, (row, pair) in enumerate(zip(rows, pairs, strict=True)):
+            name_a, name_b, score, shared, _ = row
+            assert (name_a, name_b) == (pair[0][0], pair[1][0]), row
+            if number % recompute_every == 0 or score == "NA":
+                assert row == plain_row(*pair), row
+            if score == "NA":
+                expected_code = 1
+            else:
+                scored[name_a].append((name_b, score, shared))
+                scored[name_b].append((name_a, score, shared))
+    assert ran.returncode == expected_code
+
+    expected = []
+    for name, partners in scored.items():
+        unscored = str(len(plants) - 1 - len(partners))
+        partners.sort(key=lambda partner: float(partner[1]))
+        for rank, partner in enumerate(partners[:5], 1):
+            expected.append([name, str(rank), *partner, unscored])
+        if not partners:
+            expected.append([name, "NA", "", "NA", "NA", unscored])
+    with open(f"{folder}/partners.csv") as file:
+        assert list(csv.reader(file))[1:] == expected
+
+
+check("sparse", make_plants(101, 9, 180), 1, ["--block-size", "3", "--helpers", "7"])
+check("many-plants", make_plants(1500, 500, 10), 499)
+check("many-markers", make_plants(100, 1_500_001, 10), 499)
