@@ -8,7 +8,13 @@ pub type Helper = Size
 // The first `helper_count` routes are the helpers' own, and the rest are unclaimed.
 pub type Backlog { helper_count: Count, limit: BlockLimit, routes: List<Route> }
 
+pub spec fn Backlog.has(self, tile: Tile) -> Bool { routes.covers(@routes, tile) }
+
 pub fn Backlog.new(block_count: Size, helper_count: Count, limit: BlockLimit) -> Backlog {
+  claim every tile: Tile {
+    if tile.high < block_count { result.has(tile) }
+  }
+
   Backlog {
     helper_count,
     limit,
@@ -16,7 +22,13 @@ pub fn Backlog.new(block_count: Size, helper_count: Count, limit: BlockLimit) ->
   }
 }
 
-pub fn Backlog.is_empty(self) -> Bool { @routes.all(route => route.is_empty()) }
+pub fn Backlog.is_empty(self) -> Bool {
+  claim if result {
+    every tile: Tile { not @has(tile) }
+  }
+
+  @routes.all(route => route.is_empty())
+}
 
 pub fn Backlog.route_of(self, helper: Helper) -> read Route { @routes[helper] }
 
@@ -24,6 +36,9 @@ pub fn Backlog.route_of(self, helper: Helper) -> read Route { @routes[helper] }
 // or else part of another helper's. `is_slow` has an item for each helper.
 pub fn Backlog.next(edit self, helper: Helper, is_slow: [Bool]) -> Tile? {
   require helper < @helper_count
+  claim every tile: Tile {
+    if (old self).has(tile) { @has(tile) or result == tile }
+  }
 
   if @routes[helper].is_empty() {
     if @routes.size > @helper_count {
@@ -46,20 +61,38 @@ fn Backlog.choose_donor(self, is_slow: [Bool]) -> Helper? {
 
 // The donor keeps the half that it would do first, which needs the blocks that it holds now.
 fn Backlog.split(edit self, donor: Helper, receiver: Helper) {
+  claim every tile: Tile {
+    if (old self).has(tile) { @has(tile) }
+  }
+
   var later = replace(edit @routes[donor], [])
   @routes[donor] = later.split_off(later.size.ceil_div(2))
   @routes[receiver].append(later)
 }
 
 // Makes `tile` the helper's next one again.
-pub fn Backlog.put_back(edit self, helper: Helper, tile: Tile) { @routes[helper].push(tile) }
+pub fn Backlog.put_back(edit self, helper: Helper, tile: Tile) {
+  claim every other: Tile {
+    if (old self).has(other) or other == tile { @has(other) }
+  }
+
+  @routes[helper].push(tile)
+}
 
 // Hands the helper's whole route to whichever helper next needs one.
 pub fn Backlog.release(edit self, helper: Helper) {
+  claim every tile: Tile {
+    if (old self).has(tile) { @has(tile) }
+  }
+
   route = replace(edit @routes[helper], [])
   if not route.is_empty() { @routes.push(route) }
 }
 
 pub fn Backlog.take_all(edit self) -> List<Tile> {
+  claim every tile: Tile {
+    if (old self).has(tile) { result.has(tile) }
+  }
+
   replace(edit @routes, List.filled(@helper_count, List<Tile>())).flat_map(route => route)
 }

@@ -8,10 +8,22 @@ import ./blocks { Block, BlockLimit, Tile }
 // Tiles for one helper to compare in turn. The next one is last, so that taking it is cheap.
 pub type Route = List<Tile>
 
+pub spec fn covers(routes: [Route], tile: Tile) -> Bool {
+  any route in routes { route.has(tile) }
+}
+
 // Returns a route for each band. The longest is last, as it should be started first.
 pub fn plan(block_count: Size, limit: BlockLimit) -> List<Route> {
+  claim every tile: Tile {
+    if tile.high < block_count { covers(result, tile) }
+  }
+
   var routes = List<Route>(), first = 0
   while first < block_count {
+    invariant every tile: Tile {
+      if tile.low < first and tile.high < block_count { covers(routes, tile) }
+    }
+
     end = min(first + limit - 1, block_count)
     routes.push(band_route(first, end, block_count))
     first = end
@@ -24,16 +36,43 @@ pub fn plan(block_count: Size, limit: BlockLimit) -> List<Route> {
 // A route begins with the tiles inside its band. It then goes from the last block back toward the
 // band, so that it ends on a block that the next band needs.
 fn band_route(first: Block, end: Block, block_count: Size) -> Route {
+  claim every tile: Tile {
+    if first <= tile.low < end and tile.high < block_count { result.has(tile) }
+  }
+
   var route = List<Tile>()
   for high in end..block_count {
-    for low in reverse first..end { route.push(Tile { low, high }) }
+    invariant every tile: Tile {
+      if first <= tile.low < end <= tile.high < high { route.has(tile) }
+    }
+
+    add_column(edit route, first, end, high)
   }
 
   for high in reverse first..end {
-    for low in reverse first..high + 1 { route.push(Tile { low, high }) }
+    invariant every tile: Tile {
+      if first <= tile.low < end and high <= tile.high < block_count { route.has(tile) }
+    }
+
+    add_column(edit route, first, high + 1, high)
   }
 
   route
+}
+
+// Adds the tiles that pair `high` with each block from `first` up to `end`.
+fn add_column(edit route: Route, first: Block, end: Block, high: Block) {
+  claim every tile: Tile {
+    if (old route).has(tile) or (first <= tile.low < end and tile.high == high) { route.has(tile) }
+  }
+
+  for low in reverse first..end {
+    invariant every tile: Tile {
+      if (old route).has(tile) or (low <= tile.low < end and tile.high == high) { route.has(tile) }
+    }
+
+    route.push(Tile { low, high })
+  }
 }
 
 // Returns the block that the route needs last, or never. This is Belady's rule, which leads to the
