@@ -22,6 +22,12 @@ pub fn Ledger.new() -> Ledger { Ledger { outcomes: Map() } }
 
 pub fn Ledger.is_settled(self, tile: Tile) -> Bool { @outcomes.has(tile) }
 
+pub spec fn Ledger.is_complete(self, block_count: Int) -> Bool {
+  every tile: Tile {
+    if tile.high < block_count { @outcomes.has(tile) }
+  }
+}
+
 // Gives the tile this outcome, unless it has one already.
 pub fn Ledger.settle(edit self, tile: Tile, outcome: Outcome) {
   claim @outcomes.get(tile) == ((old @outcomes).get(tile) else outcome)
@@ -30,4 +36,10 @@ pub fn Ledger.settle(edit self, tile: Tile, outcome: Outcome) {
   }
 
   if not @is_settled(tile) { @outcomes[tile] = outcome }
+}
+
+pub fn Ledger.fail_all(edit self, tiles: [Tile], cause: Failure) {
+  claim every tile in tiles { @is_settled(tile) }
+
+  for tile in tiles { @settle(tile, :failed(cause)) }
 }

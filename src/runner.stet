@@ -13,7 +13,7 @@ import ./link { InvalidReply, Link }
 import ./plants { Plants }
 import ./protocol { Reply }
 import ./results { Results, ScoreFile }
-import ./schedule { Report, Schedule }
+import ./schedule { Action, Report, Schedule }
 
 pub data Options {
   helper_count: Count,
@@ -41,6 +41,15 @@ unique type Runner {
 
 // Has helpers compare every pair, until each has an answer or has been given up.
 pub fn run(options: Options, candidates: Plants, take scratch: io.File) -> (Results, Traffic) {
+  claim if succeeds { result.0.ledger.is_complete(result.0.layout.block_count()) }
+
+  // A helper is sent only what the schedule has just chosen for it.
+  claim before Runner.send(_, helper, step) {
+    last Schedule.next_action(_, helper, _) returned action and action == Action.send(step)
+  }
+
+  claim never uses Link.queue except [Runner.send]
+
   layout = Layout { plant_count: candidates.names.size, block_size: options.block_size }
 
   var runner = Runner {

@@ -28,14 +28,37 @@ fn Seat.can_take_action(self) -> Bool {
 const max_attempts = 3
 
 pub type Schedule {
+  pub readonly block_count: Size,
   pub readonly ledger: Ledger,
   backlog: Backlog,
   seats: List<Seat>,
   losses: Map<Tile, Int> = Map(),  // How many helpers were lost while they worked on each tile.
 }
+  // No tile is ever lost: it's settled, or waiting, or in some helper's hands.
+  claim every tile: Tile {
+    if tile.high < @block_count {
+      @ledger.is_settled(tile) or @backlog.has(tile) or any seat in @seats { seat.tile == tile }
+    }
+  }
+
+  // A tile's outcome never changes, and nor does a helper's limit.
+  claim every method {
+    every tile, outcome in old @ledger.outcomes { @ledger.outcomes.get(tile) == outcome }
+  }
+  claim every method {
+    @seats.size == old @seats.size and every helper, seat in @seats {
+      seat.holdings.limit == (old @seats)[helper].holdings.limit
+    }
+  }
 
 pub fn Schedule.new(block_count: Size, helper_count: Count, limit: BlockLimit) -> Schedule {
+  claim result.block_count == block_count
+  claim every seat in result.seats {
+    seat.holdings.limit == limit and seat.holdings.loaded.is_empty()
+  }
+
   Schedule {
+    block_count,
     ledger: Ledger.new(),
     backlog: Backlog.new(block_count, helper_count, limit),
     seats: List.filled(helper_count, Seat { holdings: Holdings.new(limit) }),
@@ -43,6 +66,8 @@ pub fn Schedule.new(block_count: Size, helper_count: Count, limit: BlockLimit) -
 }
 
 pub fn Schedule.is_finished(self) -> Bool {
+  claim if result { @ledger.is_complete(@block_count) }
+
   @backlog.is_empty() and @seats.all(seat => @unsettled_tile(seat) is none)
 }
 
@@ -54,6 +79,20 @@ fn Schedule.unsettled_tile(self, seat: Seat) -> Tile? {
 // Returns none if the helper is busy, or there's nothing for it to do at present. `is_slow` says
 // which helpers have owed an answer for longer than the user is willing to wait.
 pub fn Schedule.next_action(edit self, helper: Helper, is_slow: [Bool]) -> Action? {
+  spec held = old @seats[helper].holdings
+  claim identical(@seats[helper].holdings.loaded, held.loaded)
+  claim if result is some(:send(step)) {
+    held.awaiting is none and @seats[helper].holdings.awaiting == step
+  }
+
+  claim if result is some(:send(:load(block))) {
+    held.loaded.size < held.limit and not held.loaded.has(block)
+  }
+
+  claim if result is some(:send(:compare(both))) {
+    held.loaded.has(both.low) and held.loaded.has(both.high)
+  }
+
   if not @seats[helper].can_take_action() { return none }
   tile = try (@unsettled_tile(@seats[helper])
     else @backlog.next(helper, is_slow)
@@ -86,6 +125,17 @@ fn Schedule.stalled_tile(self, is_slow: [Bool]) -> Tile? {
 
 // Returns false, and changes nothing, if the report isn't the answer that the helper owed.
 pub fn Schedule.accept(edit self, helper: Helper, report: Report) -> Bool {
+  // Only the helper's own report of a load makes that block count as loaded.
+  claim every block in @seats[helper].holdings.loaded {
+    (old @seats[helper].holdings.loaded).has(block) or report == :loaded(block)
+  }
+
+  // The first answer to a comparison becomes that tile's outcome.
+  claim if report is :compared(tile, offset)
+      and old @seats[helper].holdings.awaiting == Step.compare(tile) {
+    result and @ledger.outcomes.get(tile) == ((old @ledger.outcomes).get(tile) else :scored(offset))
+  }
+
   if not @seats[helper].accept(report) { return false }
   if report is :compared(tile, offset) { @ledger.settle(tile, :scored(offset)) }
   true
@@ -110,18 +160,19 @@ fn Seat.accept(edit self, report: Report) -> Bool {
 // Records that the helper's process has ended, and offers its unfinished work to every helper,
 // including its own replacement.
 pub fn Schedule.lose(edit self, helper: Helper, cause: Failure) {
+  // Nothing that the old process loaded is taken to be in the new one.
+  claim @seats[helper].holdings.loaded.is_empty()
+
   // A helper that ends before it's ready has seen nothing of its tile, which isn't to blame.
-  was_ready = @seats[helper].process is :ready
-  unfinished = @unsettled_tile(@seats[helper])
-  @seats[helper].vacate()
-  if unfinished is some(tile) {
-    if was_ready { @losses.increment(tile) }
+  if @unsettled_tile(@seats[helper]) is some(tile) {
+    if @seats[helper].process is :ready { @losses.increment(tile) }
     @retry_or_give_up(helper, tile, cause)
   }
 
+  @seats[helper].vacate()
   @backlog.release(helper)
   if @seats.all(seat => seat.process is :retired) {
-    for tile in @backlog.take_all() { @ledger.settle(tile, :failed(:no_helper)) }
+    @ledger.fail_all(@backlog.take_all(), :no_helper)
   }
 }
 
@@ -132,7 +183,10 @@ fn Seat.vacate(edit self) {
 }
 
 fn Schedule.retry_or_give_up(edit self, helper: Helper, tile: Tile, cause: Failure) {
-  if @seats.any(seat => seat.tile == tile) { return }  // Another helper may still finish it.
+  for other, seat in @seats {
+    if other != helper and seat.tile == tile { return }  // That helper may still finish it.
+  }
+
   if @attempts_left(tile) > 0 {
     @backlog.put_back(helper, tile)
   } else {
