@@ -41,13 +41,7 @@ fn band_route(first: Block, end: Block, block_count: Size) -> Route {
   }
 
   var route = List<Tile>()
-  for high in end..block_count {
-    invariant every tile: Tile {
-      if first <= tile.low < end <= tile.high < high { route.has(tile) }
-    }
-
-    add_column(edit route, first, end, high)
-  }
+  for high in end..block_count { add_column(edit route, first, end, high) }
 
   for high in reverse first..end {
     invariant every tile: Tile {
@@ -66,13 +60,7 @@ fn add_column(edit route: Route, first: Block, end: Block, high: Block) {
     if (old route).has(tile) or (first <= tile.low < end and tile.high == high) { route.has(tile) }
   }
 
-  for low in reverse first..end {
-    invariant every tile: Tile {
-      if (old route).has(tile) or (low <= tile.low < end and tile.high == high) { route.has(tile) }
-    }
-
-    route.push(Tile { low, high })
-  }
+  for low in reverse first..end { route.push(Tile { low, high }) }
 }
 
 // Returns the block that the route needs last, or never. This is Belady's rule, which leads to the
