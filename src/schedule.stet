@@ -79,6 +79,7 @@ fn Schedule.unsettled_tile(self, seat: Seat) -> Tile? {
 // Returns none if the helper is busy, or there's nothing for it to do at present. `is_slow` says
 // which helpers have owed an answer for longer than the user is willing to wait.
 pub fn Schedule.next_action(edit self, helper: Helper, is_slow: [Bool]) -> Action? {
+  // Each request is allowed by what this helper has confirmed so far.
   spec held = old @seats[helper].holdings
   claim identical(@seats[helper].holdings.loaded, held.loaded)
   claim if result is some(:send(step)) {
@@ -129,6 +130,9 @@ pub fn Schedule.accept(edit self, helper: Helper, report: Report) -> Bool {
   claim every block in @seats[helper].holdings.loaded {
     (old @seats[helper].holdings.loaded).has(block) or report == :loaded(block)
   }
+
+  // A report says nothing about any other helper.
+  claim every other, seat in @seats { other == helper or identical(seat, (old @seats)[other]) }
 
   // The first answer to a comparison becomes that tile's outcome.
   claim if report is :compared(tile, offset)
