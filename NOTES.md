@@ -18,3 +18,19 @@
 5. A helper that slows down or dies holds up no pair for good, and changes no score.
 6. A block that a helper holds isn't sent to it again, and reloading stays near the least possible.
 7. The two tables appear whole and together, or not at all, and never replace anything.
+
+## Other rules
+- The input may be `-`, for standard input. It needs its header, and blank lines are skipped.
+- Any mistake in the input stops the run before anything is compared, and names the line.
+- A ploidy is from 1 to 9. Names have to differ, are compared and written exactly as they're given,
+  and can't be blank or span lines.
+- Rows follow the input's order. Scores are rounded to six places, with halves going to the even
+  digit, and partners with the same rounded score are listed in the input's order.
+- A plant with no scored partner has one row in partners.csv, with `NA` for its rank.
+- A failed tile fails all of its pairs, with the way that its last helper was lost.
+- A helper that fails to start three times in a row isn't started again. If that leaves none, the
+  tables are still written, and the remaining pairs say so.
+- Helpers are started only when there's work for them, and there are never more than plants.
+- The output folder mustn't exist yet, and its parent must.
+- A run that's interrupted keeps no scores. After SIGKILL or a power cut, a hidden folder stays
+  beside the output's place, until the next run with the same `--out` removes it.
