@@ -212,15 +212,76 @@ test "an idle helper stands in for a slow one, long before its time limit" with 
   })
 }
 
+// In blocks of two, these are the tiles of the garden's pairs, in the order of their rows.
+const garden_tiles: List<Text> = ["0 0", "0 1", "0 1", "0 1", "0 1", "1 1"]
+
+fn was_answered(tile: Str) -> Bool {
+  writes =
+    Stdout.write_unbuffered.calls.filter(call => call.args.data.starts_with("scores {tile} "))
+  if writes.is_empty() { return false }
+  if writes.any(call => call.result is some(:done)) { return true }
+
+  // The helper ended during its write, which may be just before or just after the bytes left.
+  row = 1 + (garden_tiles.find(tile) else panic("the garden has no such tile"))
+  rows_of("out/scores.csv")[row] == garden_scores[row]
+}
+
+// Returns the rows of partners.csv that go with these rows of scores.csv, if all partners fit.
+fn partners_for(scores: [Text]) -> List<Text> {
+  var rows = List<Text>()
+  for plant in garden.lines()[1..].map(line => line.cut(',').0) {
+    pairs = scores[1..].map(row => row.split(',').list()).filter(cells => cells[..2].has(plant))
+    ranked = pairs.filter(cells => cells[2] != "NA").sorted_by(cells => cells[2])
+    unscored = pairs.size - ranked.size
+    if ranked.is_empty() { rows.push("{plant},NA,,NA,NA,{unscored}") }
+    for index, cells in ranked {
+      partner = if cells[0] == plant { cells[1] } else { cells[0] }
+      rows.push("{plant},{index + 1},{partner},{cells[2]},{cells[3]},{unscored}")
+    }
+  }
+
+  rows
+}
+
+// A pair has its score if any helper lived to give it, and it takes three kills to lose a tile.
+fn expect_only_unanswered_tiles_failed(ran: CommandResult) {
+  var expected = copy garden_scores, lost_tiles = Set<Text>()
+  for pair, tile in garden_tiles {
+    if was_answered(tile) { continue }
+    lost_tiles.add(tile)
+    cells = garden_scores[pair + 1].split(',').list()
+    expected[pair + 1] = "{cells[0]},{cells[1]},NA,NA,helper died"
+  }
+
+  expect 3 * lost_tiles.size <= ran.stderr.count("was killed by signal 9")
+  expect ran.exit_code == if lost_tiles.is_empty() { 0 } else { 1 }
+  expect rows_of("out/scores.csv") == expected
+  expect rows_of("out/partners.csv")[1..] == partners_for(expected)
+}
+
 test "any helper can be killed at any moment, while others work" with scenarios {
   in_garden(() => {
+    limit = each(2, 3)
     ran = simulate(only: [:process_crash], () => {
-      run_command("score plants.csv --out out --helpers 2 --block-size 2 --max-blocks 2")
+      run_command("score plants.csv --out out --helpers 2 --block-size 2 --max-blocks {limit}")
     })
 
-    if ran.exit_code == 137 { return }  // The scheduler itself was killed, as in the next test.
-    expect ran.exit_code == 0
-    expect rows_of("out/scores.csv") == garden_scores
+    if ran.exit_code == 137 { return }  // The scheduler itself was killed, as in a test below.
+    expect_only_unanswered_tiles_failed(ran)
+  })
+}
+
+test "three kills on one tile fail that tile, and no other" with scenarios {
+  in_garden(() => {
+    ran = simulate(
+      only: [:process_crash],
+      replay: "crash(Stdin.read_into, 1), crash(Stdin.read_into, 2), crash(Stdin.read_into, 3)",
+      () => run_command("score plants.csv --out out --helpers 2 --block-size 2 --max-blocks 3"),
+    )
+
+    expect ran.stdout.starts_with("5 pairs scored, 1 without a score\n")
+    expect rows_of("out/scores.csv")[1] == "Calcutta 4,Pisang Lilin,NA,NA,helper died"
+    expect_only_unanswered_tiles_failed(ran)
   })
 }
 
