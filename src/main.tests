@@ -146,6 +146,63 @@ test "bad input writes nothing, and earlier results are never replaced" with sce
   })
 }
 
+// Its records hold no letters or line breaks, so they can't be mistaken for requests.
+fn plantation(plant_count: Int) -> Text {
+  "plant,ploidy,calls\n" + List.filled_by(plant_count, n => "p{n},2,{n % 3}1\n").join("")
+}
+
+data Usage { loads: Int = 0, most_held: Int = 0 }
+
+// Follows the requests that really went down one helper's pipe.
+fn usage_of(sent: Str) -> Usage {
+  var usage = Usage {}, held = Set<Text>()
+  for line in sent.lines() {
+    request = line[line.bytes.find_where(byte => byte.is_letter()) else line.size..]
+    match request.split(' ').list() {
+      ["load", block, _, _] => {
+        expect held.add(block)
+        usage = Usage { loads: usage.loads + 1, most_held: max(usage.most_held, held.size) }
+      }
+      ["drop", block] => { expect held.swap_remove(block) }
+      ["compare", low, high] => { expect held.has(low) and held.has(high) }
+      else => panic("{request} isn't a request")
+    }
+  }
+
+  usage
+}
+
+test "each helper is told the user's limit, and is filled to it and no further" with scenarios {
+  in_garden(() => {
+    (option, limit) =
+      each(("--max-blocks 2", 2), ("--max-blocks 3", 3), ("", 4), ("--max-blocks 7", 7))
+    (choice, program) = each(("", "/proc/self/exe"), ("--helper-program other", "other"))
+    command = "score - --out out --helpers 2 --block-size 2 {option} {choice}"
+    ran = run_command(command, input: plantation(31))
+    expect ran.exit_code == 0 and ran.stderr == ""
+    expect Exec.calls.map(words => words.join(" "))
+      == List.filled(2, "{program} helper --max-blocks {limit}")
+    expect [0, 1].map(child => usage_of(Exec.stdin_of(child)).most_held) == [limit, limit]
+  })
+}
+
+test "a whole run's loads stay near the fewest possible, and are counted truly" with scenarios {
+  in_garden(() => {
+    (block_count, helper_count, limit) = (60, each(1, 4), each(4, 8))
+    command = "score - --out out --block-size 1 --helpers {helper_count} --max-blocks {limit}"
+    ran = run_command(command, input: plantation(block_count))
+    loads = List.filled_by(Exec.calls.size, child => usage_of(Exec.stdin_of(child)).loads).sum()
+    expect ran.exit_code == 0
+      and ran.stdout.ends_with(
+        ", {loads} loads, {(2 * loads).with_commas()} bytes of plants sent\n"
+      )
+
+    // A block that's loaded meets at most limit - 1 others, and every two blocks have to meet.
+    fewest = (block_count * (block_count - 1) / 2).ceil_div(limit - 1)
+    expect fewest <= loads <= fewest * 115 / 100
+  })
+}
+
 // With the default block size the garden is one tile, so these helpers know what they'll be asked.
 fn script_after_load(last_step: ScriptStep) -> Script {
   Script {
