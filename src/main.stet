@@ -1,5 +1,6 @@
 // The command line. `parents score` does a whole run, and starts copies of `parents helper` for it.
 import cli
+import exec
 import file_changes
 import file_trees
 import io
@@ -12,6 +13,7 @@ import ./genotype { MarkerCount }
 import ./helper
 import ./plants { InvalidInput, Plants }
 import ./runner
+import ./schedule
 import ./tables
 
 // Scores how closely every pair of banana plants is related.
@@ -44,6 +46,22 @@ ScoreOptions is cli.Cli {
 }
 
 HelperOptions is cli.Cli
+
+// The limit that the schedule keeps to is the user's --max-blocks.
+claim before schedule.Schedule.new(_, _, limit) {
+  any cli.read<Subcommand>(_, _, _, _, _) returned :score(_, options) {
+    limit == options.max_blocks
+  }
+}
+
+// So is the last word of every helper's command, unless that's invalid and starts nothing.
+claim before exec.start(command, _) {
+  if command.words().last() is some(word) {
+    any cli.read<Subcommand>(_, _, _, _, _) returned :score(_, options) {
+      word == "{options.max_blocks}"
+    }
+  }
+}
 
 data Summary { scored: Int, unscored: Int, block_count: Int, traffic: runner.Traffic }
 

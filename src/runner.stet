@@ -98,6 +98,8 @@ fn Runner.dispatch(edit self, now: MonotonicTime) {
 }
 
 fn Options.command(self) -> Command {
+  claim if result.words().last() is some(word) { word == "{@max_blocks}" }
+
   program = @program else return "/proc/self/exe helper --max-blocks {@max_blocks}"
   "{program.setting()} helper --max-blocks {@max_blocks}"
 }
