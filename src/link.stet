@@ -49,6 +49,11 @@ pub fn Link.send_more(edit self, edit processes: Children<Helper>, records: io.F
 
 // Takes the next whole reply from the bytes that have arrived.
 pub fn Link.next_reply(edit self, edit arrived: List<u8>) -> Reply? {
+  // No reply is believed while any of the request or its block is still to be sent.
+  claim if succeeds and result is not none {
+    old @unsent.is_empty() and old @next_byte >= old @end_byte
+  }
+
   has_line = @lines.next_from_buffer(edit arrived, false) catch streams.LineTooLong(_) {
     fail InvalidReply {}
   }

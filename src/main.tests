@@ -250,6 +250,30 @@ test "if every helper goes wrong, each pair says how" with scenarios {
   })
 }
 
+test "a helper that confirms a block before it has all been sent is asked nothing more"
+    with scenarios {
+  in_garden(() => {
+    hasty = Script {
+      steps: [
+        :stdout("ready\n"),
+        :read_until("load 0 "),
+        :stdout("loaded 0\n"),
+        :read_until("compare 0 0\n"),
+        :stdout("scores 0 0 0:1\n"),
+        :sleep(1s),
+      ],
+    }
+
+    // This block is more than the pipe and its queue can take at once.
+    calls = "1".repeat(1_000_000)
+    Exec.register_once("/proc/self/exe", hasty)
+    ran = run_command("score - --out out", input: "plant,ploidy,calls\na,2,{calls}\nb,2,{calls}\n")
+    expect ran.stderr == "parents: helper 1 sent an invalid reply\n"
+    expect not Exec.stdin_of(0).contains("compare")
+    expect rows_of("out/scores.csv")[1..] == ["a,b,1.000000,1000000,"]
+  })
+}
+
 test "if no helper can be started, each pair says so" with scenarios {
   in_garden(() => {
     Exec.register("faulty", each(Script { runnable: false }, Script { code: 1 }))
