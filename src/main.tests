@@ -293,6 +293,44 @@ test "an idle helper stands in for a slow one, long before its time limit" with 
   })
 }
 
+// With two blocks and room for both, the first helper is asked for these and the second for 1 1.
+fn first_helper_taking(answer_time: Duration, last_answer_time: Duration) -> Script {
+  var steps: List<ScriptStep> = [:sleep(answer_time), :stdout("ready\n")]
+  for (request, time, answer) in [
+    ("load 0 2 3\n", answer_time, "loaded 0\n"),
+    ("compare 0 0\n", answer_time, "scores 0 0 250000:4\n"),
+    ("load 1 2 3\n", answer_time, "loaded 1\n"),
+    ("compare 0 1\n", last_answer_time, "scores 0 1 666667:3 937500:4 333333:3 312500:4\n"),
+  ] {
+    steps.append([:read_until(request), :sleep(time), :stdout(answer)])
+  }
+
+  Script { steps: steps + [:read_to_end] }
+}
+
+const two_blocks = "score plants.csv --out out --block-size 2 --max-blocks 2"
+
+test "a helper that's idle, or answers each request in time, is left alone" with scenarios {
+  in_garden(() => {
+    Exec.register_once("/proc/self/exe", first_helper_taking(19s, 19s))
+    ran = run_command("{two_blocks} --helpers 2 --patience 20s --timeout 20s")
+    expect ran.exit_code == 0 and ran.stderr == ""
+    expect Exec.calls.size == 2 and Exec.stdin_of(1).count("compare") == 1
+    expect rows_of("out/scores.csv") == garden_scores
+  })
+}
+
+test "a stand-in that has long been idle isn't taken for slow itself" with scenarios {
+  in_garden(() => {
+    Exec.register_once("/proc/self/exe", first_helper_taking(1s, 24h))
+    ran = run_command("{two_blocks} --helpers 3 --patience 30s")
+    expect ran.exit_code == 0 and ran.stderr == ""
+    expect Exec.stdin_of(1).ends_with("compare 0 1\n")
+    expect Exec.calls.size == 2  // The third helper is never needed.
+    expect rows_of("out/scores.csv") == garden_scores
+  })
+}
+
 // In blocks of two, these are the tiles of the garden's pairs, in the order of their rows.
 const garden_tiles: List<Text> = ["0 0", "0 1", "0 1", "0 1", "0 1", "1 1"]
 

@@ -34,10 +34,12 @@ unique type Runner {
   scores: ScoreFile,
   schedule: Schedule,
   processes: Children<Helper>,
-  links: Map<Helper, Link> = Map(),             // A helper that's being stopped has none.
-  slow_at: Map<Helper, MonotonicTime> = Map(),  // This has the helpers that owe an answer.
+  links: Map<Helper, Link> = Map(),  // A helper that's being stopped has none.
+  slow_at: Map<Helper, MonotonicTime> = Map(),
   traffic: Traffic = Traffic {},
 }
+  // A helper can turn slow if it owes an answer, and only then.
+  claim every helper: Helper { @slow_at.has(helper) == @schedule.is_waiting_for(helper) }
 
 // Has helpers compare every pair, until each has an answer or has been given up.
 pub fn run(options: Options, candidates: Plants, take scratch: io.File) -> (Results, Traffic) {
@@ -81,18 +83,25 @@ fn Runner.time_until_slow(self, now: MonotonicTime) -> Duration {
 }
 
 fn Runner.dispatch(edit self, now: MonotonicTime) {
+  // Whatever a helper is asked to do, it has the user's time limit for it.
+  claim if succeeds {
+    after Schedule.next_action(_, helper, _) returned some(_) {
+      Children<Helper>.set_time_limit(_, helper, old @options.timeout) called
+    }
+  }
+
   is_slow = List.filled_by(
     @options.helper_count,
     helper => @slow_at.get(helper) is some(time) and time <= now,
   )
   for helper in 0..is_slow.size {
-    match @schedule.next_action(helper, is_slow) {
-      some(:start) => @start(helper)
-      some(:send(step)) => @send(helper, step)
-      none => continue
+    action = @schedule.next_action(helper, is_slow) else continue
+    @slow_at[helper] = now + @options.patience
+    match action {
+      :start => @start(helper)
+      :send(step) => @send(helper, step)
     }
 
-    @slow_at[helper] = now + @options.patience
     @processes.set_time_limit(helper, @options.timeout)
   }
 }
@@ -159,6 +168,11 @@ fn Runner.handle(edit self, take event: children.Event<Helper>) {
 }
 
 fn Runner.receive(edit self, helper: Helper, take arrived: List<u8>) {
+  // A helper that has answered can stay idle for any length of time.
+  claim after Schedule.accept(_, _, _) returned true {
+    Children<Helper>.set_time_limit(_, helper, forever) called
+  }
+
   if not @links.has(helper) { return }
   while @links[helper].next_reply(edit arrived) is some(reply) {
     if not @schedule.accept(helper, @report_for(reply)) { fail InvalidReply {} }

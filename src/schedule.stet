@@ -18,6 +18,9 @@ type Seat {
   tile: Tile? = none,
   failed_starts: Size = 0,
 }
+  claim @process is :ready or @holdings.awaiting is none
+
+spec fn Seat.owes_answer(self) -> Bool { @process is :starting or @holdings.awaiting is not none }
 
 fn Seat.can_take_action(self) -> Bool {
   @process is :absent | :ready and @holdings.awaiting is none
@@ -51,8 +54,14 @@ pub type Schedule {
     }
   }
 
+// Whether the helper has been started or sent a request, and has neither answered nor been lost.
+pub spec fn Schedule.is_waiting_for(self, helper: Helper) -> Bool {
+  helper < @seats.size and @seats[helper].owes_answer()
+}
+
 pub fn Schedule.new(block_count: Size, helper_count: Count, limit: BlockLimit) -> Schedule {
   claim result.block_count == block_count
+  claim every helper: Helper { not result.is_waiting_for(helper) }
   claim every seat in result.seats {
     seat.holdings.limit == limit and seat.holdings.loaded.is_empty()
   }
@@ -92,6 +101,11 @@ pub fn Schedule.next_action(edit self, helper: Helper, is_slow: [Bool]) -> Actio
 
   claim if result is some(:send(:compare(both))) {
     held.loaded.has(both.low) and held.loaded.has(both.high)
+  }
+
+  claim every other: Helper {
+    @is_waiting_for(other)
+      == ((old self).is_waiting_for(other) or (other == helper and result is not none))
   }
 
   if not @seats[helper].can_take_action() { return none }
@@ -140,6 +154,11 @@ pub fn Schedule.accept(edit self, helper: Helper, report: Report) -> Bool {
     result and @ledger.outcomes.get(tile) == ((old @ledger.outcomes).get(tile) else :scored(offset))
   }
 
+  claim every other: Helper {
+    @is_waiting_for(other)
+      == ((old self).is_waiting_for(other) and not (other == helper and result))
+  }
+
   if not @seats[helper].accept(report) { return false }
   if report is :compared(tile, offset) { @ledger.settle(tile, :scored(offset)) }
   true
@@ -166,6 +185,9 @@ fn Seat.accept(edit self, report: Report) -> Bool {
 pub fn Schedule.lose(edit self, helper: Helper, cause: Failure) {
   // Nothing that the old process loaded is taken to be in the new one.
   claim @seats[helper].holdings.loaded.is_empty()
+  claim every other: Helper {
+    @is_waiting_for(other) == ((old self).is_waiting_for(other) and other != helper)
+  }
 
   // A helper that ends before it's ready has seen nothing of its tile, which isn't to blame.
   if @unsettled_tile(@seats[helper]) is some(tile) {
