@@ -13,6 +13,16 @@ pub data Tile { low: Block, high: Block } where low <= high
 
 pub fn Tile.needs(self, block: Block) -> Bool { block == @low or block == @high }
 
+// How many pairs come before those of this row, which is a plant of the tile's low block.
+pub spec fn Tile.pairs_before(self, row: Int, column_count: Int) -> Int {
+  row * column_count - if @low == @high { row * (row + 1) / 2 } else { 0 }
+}
+
+// Where a helper's answer has the pair of the low block's plant `row` and the high one's `column`.
+pub spec fn Tile.position(self, row: Int, column: Int, column_count: Int) -> Int {
+  @pairs_before(row, column_count) + if @low == @high { column - row - 1 } else { column }
+}
+
 pub data Layout { plant_count: Size, block_size: Count }
 
 pub fn Layout.block_count(self) -> Size { @plant_count.ceil_div(@block_size) }
@@ -25,6 +35,8 @@ pub fn Layout.size_of(self, block: Block) -> Count {
 }
 
 pub fn Layout.pair_count(self, tile: Tile) -> Int {
+  claim result == tile.pairs_before(@size_of(tile.low), @size_of(tile.high))
+
   rows = @size_of(tile.low)
   if tile.low == tile.high { rows * (rows - 1) / 2 } else { rows * @size_of(tile.high) }
 }
@@ -35,11 +47,22 @@ pub fn Layout.tile_of(self, first: Plant, second: Plant) -> Tile {
   // No pair falls outside the tiles that are scheduled.
   claim result.high < @block_count()
 
+  // Each plant is among those that are sent as its block.
+  claim 0 <= first - @first_plant(result.low) < @size_of(result.low)
+  claim 0 <= second - @first_plant(result.high) < @size_of(result.high)
+
   Tile { low: first / @block_size, high: second / @block_size }
 }
 
 // Returns where a pair comes in its tile's answer, which is ordered by first plant, then by second.
 pub fn Layout.position_in_tile(self, first: Plant, second: Plant) -> Int {
+  spec own = @tile_of(first, second)
+  claim result == own.position(
+    first - @first_plant(own.low),
+    second - @first_plant(own.high),
+    @size_of(own.high),
+  )
+
   tile = @tile_of(first, second)
   (row, column) = (first % @block_size, second % @block_size)
   position = row * @size_of(tile.high) + column

@@ -124,19 +124,22 @@ spec fn is_nearest(rounded: Int, numerator: Int, denominator: Int) -> Bool {
   twice_error < denominator or (twice_error == denominator and rounded % 2 == 0)
 }
 
+// The definition of the score, a marker at a time and in exact arithmetic.
+pub spec fn Genotype.has_similarity(self, other: Genotype, answer: Similarity?) -> Bool {
+  markers = 2 * @packed.size
+  shared = shared_before(@packed, other.packed, markers)
+  distance = distance_before(@packed, @ploidy, other.packed, other.ploidy, markers)
+  scale = shared * @ploidy * other.ploidy
+  found = answer else return shared == 0
+  found.shared_markers == shared and is_nearest(found.score, 1_000_000 * (scale - distance), scale)
+}
+
 // Identity by state: 1 less the mean difference in the plants' shares of the alternate allele,
 // over the markers that were called in both. Returns none if there are no such markers.
 pub fn Genotype.similarity(self, other: Genotype) -> Similarity? {
   require @packed.size == other.packed.size
 
-  spec markers = 2 * @packed.size
-  spec count = shared_before(@packed, other.packed, markers)
-  spec total = distance_before(@packed, @ploidy, other.packed, other.ploidy, markers)
-  spec scale = count * @ploidy * other.ploidy
-  claim (result is none) == (count == 0)
-  claim if result is some(found) {
-    found.shared_markers == count and is_nearest(found.score, 1_000_000 * (scale - total), scale)
-  }
+  claim @has_similarity(other, result)
 
   var shared = 0, distance = 0
   for start in 0..@packed.size by run_bytes {

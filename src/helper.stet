@@ -66,13 +66,47 @@ fn Helper.drop(edit self, block: Block) -> Reply {
 }
 
 fn Helper.compare(self, tile: Tile) -> Reply {
+  // The answer has each pair's own score, at the position where the scheduler looks for it.
+  claim succeeds == (@held.has(tile.low) and @held.has(tile.high))
+  claim if succeeds {
+    result is :scores(answered, answers)
+      and answered == tile
+      and answers.size == tile.pairs_before(@held[tile.low].size, @held[tile.high].size)
+      and has_rows(answers, tile, @held[tile.low], @held[tile.high])
+  }
+
   rows = @held.get(tile.low) else fail Refusal.not_loaded
   columns = @held.get(tile.high) else fail Refusal.not_loaded
   var pairs = List<Similarity?>()
   for row, plant in rows {
+    invariant pairs.size == tile.pairs_before(row, columns.size)
+    invariant has_rows(pairs, tile, rows[..row], columns)
+
     first_column = if tile.low == tile.high { row + 1 } else { 0 }
-    for other in columns[first_column..] { pairs.push(plant.similarity(other)) }
+    spec earlier = pairs
+    for at, other in columns[first_column..] {
+      invariant pairs.size == earlier.size + at and pairs[..earlier.size] == earlier
+      invariant every column in first_column..first_column + at {
+        is_answer(pairs, earlier.size + column - first_column, plant, columns[column])
+      }
+
+      pairs.push(plant.similarity(other))
+    }
   }
 
   :scores(tile, pairs)
+}
+
+spec fn is_answer(pairs: [Similarity?], position: Int, plant: Genotype, other: Genotype) -> Bool {
+  0 <= position < pairs.size and plant.has_similarity(other, pairs[position])
+}
+
+spec fn has_rows(pairs: [Similarity?], tile: Tile, rows: [Genotype], columns: [Genotype]) -> Bool {
+  every row in 0..rows.size {
+    every column in 0..columns.size {
+      if tile.low != tile.high or row < column {
+        is_answer(pairs, tile.position(row, column, columns.size), rows[row], columns[column])
+      }
+    }
+  }
 }
