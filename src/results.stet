@@ -1,7 +1,7 @@
 // The result for each pair. Scores wait in a scratch file, since their number grows with the square
 // of the plants'.
 import io
-import ./blocks { Layout, Plant, Tile }
+import ./blocks { Block, Layout, Plant, Tile }
 import ./genotype { MarkerCount, Similarity }
 import ./ledger { Failure, Ledger }
 
@@ -43,37 +43,134 @@ pub proof fn stored_pair_reads_back(answer: Similarity?) {
   claim decode_pair(encode_pair(answer)) == answer
 }
 
+// Whether a tile that was stored at `offset` has this answer at this position.
+spec fn is_stored(stored: [u8], offset: Int, position: Int, answer: Similarity?) -> Bool {
+  at = offset + position * pair_bytes
+  0 <= at <= stored.size - pair_bytes and stored[at..at + pair_bytes] == encode_pair(answer)
+}
+
 // Stores a tile's answers, and returns their offset.
 pub fn ScoreFile.add(self, answers: [Similarity?]) -> Size {
+  claim before io.File.add(_, bytes) {
+    every position, answer in answers { is_stored(bytes, 0, position, answer) }
+  }
+
+  var encoded = List<u8>()
+  for done, answer in answers {
+    invariant encoded.size == done * pair_bytes
+    invariant every position in 0..done { is_stored(encoded, 0, position, answers[position]) }
+
+    encoded.append(encode_pair(answer))
+  }
+
   offset = @file.size()
-  @file.add(answers.flat_map(answer => encode_pair(answer)))
+  @file.add(encoded)
   offset
 }
 
 pub data Results { layout: Layout, ledger: Ledger, scores: ScoreFile }
 
-// Visits every pair once, ordered by first plant and then by second. Only the tiles of one block
-// are in memory at a time.
-pub fn Results.each_pair<E>(
+// Whether this is the tile's failure, or follows from the answer that the score file has there.
+spec fn Results.is_verdict_at(
   self,
+  stored: [u8],
   min_shared: MarkerCount,
-  visit: fn(Plant, Plant, Verdict) fails E,
-) {
-  for low in 0..@layout.block_count() {
-    var tiles = List<List<Verdict>>()
-    for high in low..@layout.block_count() { tiles.push(@verdicts(Tile { low, high }, min_shared)) }
+  tile: Tile,
+  position: Int,
+  verdict: Verdict,
+) -> Bool {
+  match @ledger.outcomes.get(tile) {
+    some(:failed(cause)) => verdict == :failed(cause)
+    some(:scored(offset)) => every answer: Similarity? {
+      if is_stored(stored, offset, position, answer) { verdict == judge(answer, min_shared) }
+    }
+    none => false
+  }
+}
 
-    start = @layout.first_plant(low)
-    for first in start..start + @layout.size_of(low) {
-      for second in first + 1..@layout.plant_count {
-        tile = tiles[@layout.tile_of(first, second).high - low]
-        visit(first, second, tile[@layout.position_in_tile(first, second)])
-      }
+// Whether this is the pair's own verdict, if `stored` is what the score file holds.
+pub spec fn Results.is_verdict(
+  self,
+  stored: [u8],
+  min_shared: MarkerCount,
+  first: Plant,
+  second: Plant,
+  verdict: Verdict,
+) -> Bool {
+  if first >= second { return false }
+  size = @layout.block_size
+  tile = Tile { low: first / size, high: second / size }
+  column_count = min(size, @layout.plant_count - tile.high * size)
+  @is_verdict_at(
+    stored,
+    min_shared,
+    tile,
+    tile.position(first % size, second % size, column_count),
+    verdict,
+  )
+}
+
+// The verdicts of the pairs whose first plant is in one block. Only one strip is in memory at once.
+pub type Strip { pub readonly layout: Layout, pub readonly low: Block, tiles: List<List<Verdict>> }
+
+pub spec fn Strip.is_from(self, found: Results, stored: [u8], min_shared: MarkerCount) -> Bool {
+  @layout == found.layout and every index, verdicts in @tiles {
+    @low + index <= Size.largest() and every position, verdict in verdicts {
+      found.is_verdict_at(
+        stored,
+        min_shared,
+        Tile { low: @low, high: @low + index },
+        position,
+        verdict,
+      )
     }
   }
 }
 
+pub fn Results.strip(self, low: Block, min_shared: MarkerCount) -> Strip {
+  claim never uses files except [files.read]
+  claim if succeeds { result.layout == @layout and result.low == low }
+  claim every stored: List<u8> {
+    if succeeds and io.holds(@scores.file.name, stored) { result.is_from(self, stored, min_shared) }
+  }
+
+  var strip = Strip { layout: @layout, low, tiles: [] }
+  for high in low..@layout.block_count() {
+    invariant strip.layout == @layout and strip.low == low and strip.tiles.size == high - low
+    invariant every stored: List<u8> {
+      if io.holds(@scores.file.name, stored) { strip.is_from(self, stored, min_shared) }
+    }
+
+    strip.tiles.push(@verdicts(Tile { low, high }, min_shared))
+  }
+
+  strip
+}
+
+pub fn Strip.verdict(self, first: Plant, second: Plant) -> Verdict {
+  proved require first / @layout.block_size == @low
+  claim every found: Results {
+    every stored: List<u8> {
+      every min_shared: MarkerCount {
+        if @is_from(found, stored, min_shared) {
+          found.is_verdict(stored, min_shared, first, second, result)
+        }
+      }
+    }
+  }
+
+  @tiles[@layout.tile_of(first, second).high - @low][@layout.position_in_tile(first, second)]
+}
+
 fn Results.verdicts(self, tile: Tile, min_shared: MarkerCount) -> List<Verdict> {
+  claim every stored: List<u8> {
+    if succeeds and io.holds(@scores.file.name, stored) {
+      every position, verdict in result {
+        @is_verdict_at(stored, min_shared, tile, position, verdict)
+      }
+    }
+  }
+
   pair_count = @layout.pair_count(tile)
   match @ledger.outcomes.get(tile) else panic("a finished schedule has settled every tile") {
     :failed(cause) => List.filled(pair_count, Verdict.failed(cause))

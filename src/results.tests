@@ -14,7 +14,11 @@ test "each pair gets its own answer or its tile's failure, in whatever order the
 
   var seen = List<(Plant, Plant, Verdict)>()
   results = Results { layout: Layout { plant_count: 4, block_size: 2 }, ledger: settled, scores }
-  results.each_pair(5, (first, second, verdict) => seen.push((first, second, verdict)))
+  for first in 0..4 {
+    strip = results.strip(first / 2, 5)
+    for second in first + 1..4 { seen.push((first, second, strip.verdict(first, second))) }
+  }
+
   expect seen == [
     (0, 1, :scored(close)),
     (0, 2, :scored(zero)),

@@ -183,6 +183,14 @@ fn Runner.receive(edit self, helper: Helper, take arrived: List<u8>) {
 
 // Scores are stored at once, but they count only if the schedule then accepts the report.
 fn Runner.report_for(self, reply: Reply) -> Report {
+  // A tile's offset is that of its own answers, of which there's one for each pair.
+  claim if succeeds and result is :compared(tile, offset) {
+    reply is :scores(answered, answers)
+      and answered == tile
+      and answers.size == @layout.pair_count(tile)
+      and any ScoreFile.add(_, stored) returned at { stored == answers and at == offset }
+  }
+
   match reply {
     :ready => :ready
     :loaded(block) => :loaded(block)

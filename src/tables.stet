@@ -1,6 +1,7 @@
 // The two tables that a run writes.
 import csv
-import ./blocks { Count }
+import io
+import ./blocks { Count, Plant }
 import ./genotype { MarkerCount, Similarity, max_score }
 import ./partners { Shortlist }
 import ./results { Results, Verdict }
@@ -18,17 +19,45 @@ pub fn write_scores<E>(
   partner_count: Count,
   add: fn([u8]) fails E,
 ) -> Totals {
+  // Each row has its own pair's verdict.
+  claim never uses files except [files.read, add]
+  claim before write_score_row(_, first, second, verdict, _) {
+    every stored: List<u8> {
+      if io.holds(found.scores.file.name, stored) {
+        found.is_verdict(stored, min_shared, first, second, verdict)
+      }
+    }
+  } except [add]
+
   var totals = Totals { shortlists: List.filled(names.size, Shortlist.new()) }
   cells = names.map(name => name_cell(name))
   add("plant_a,plant_b,relatedness,shared_markers,failure\n")
-  found.each_pair(min_shared, (first, second, verdict) => {
-    add("{cells[first]},{cells[second]},{verdict_cells(verdict)}\n")
-    totals.shortlists[first].offer(second, verdict, partner_count)
-    totals.shortlists[second].offer(first, verdict, partner_count)
-    if verdict is :scored(_) { totals.scored += 1 } else { totals.unscored += 1 }
-  })
+  layout = found.layout
+  for block in 0..layout.block_count() {
+    strip = found.strip(block, min_shared)
+    start = layout.first_plant(block)
+    for first in start..start + layout.size_of(block) {
+      for second in first + 1..layout.plant_count {
+        verdict = strip.verdict(first, second)
+        write_score_row(cells, first, second, verdict, add)
+        totals.shortlists[first].offer(second, verdict, partner_count)
+        totals.shortlists[second].offer(first, verdict, partner_count)
+        if verdict is :scored(_) { totals.scored += 1 } else { totals.unscored += 1 }
+      }
+    }
+  }
 
   totals
+}
+
+fn write_score_row<E>(
+  cells: [Text],
+  first: Plant,
+  second: Plant,
+  verdict: Verdict,
+  add: fn([u8]) fails E,
+) {
+  add("{cells[first]},{cells[second]},{verdict_cells(verdict)}\n")
 }
 
 // A plant that has no scored partner still gets a row, so that it can't be overlooked.
