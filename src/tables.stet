@@ -11,6 +11,20 @@ const missing = "NA"
 
 pub data Totals { scored: Int = 0, unscored: Int = 0, shortlists: List<Shortlist> }
 
+// Whether the rows so far are those of all the pairs that come before this one, and no others.
+spec fn has_rows_before(first: Int, second: Int, plant_count: Int) -> Bool {
+  (every a: Plant {
+    every b: Plant {
+      if a < b < plant_count and (a < first or (a == first and b < second)) {
+        write_score_row(first: a, second: b) returned _
+      }
+    }
+  })
+    and (every write_score_row(_, a, b, _, _) returned _ {
+      a < first or (a == first and b < second)
+    })
+}
+
 // Writes a row for each pair, and ranks the partners in the same pass.
 pub fn write_scores<E>(
   names: [Text],
@@ -19,6 +33,23 @@ pub fn write_scores<E>(
   partner_count: Count,
   add: fn([u8]) fails E,
 ) -> Totals {
+  spec plant_count = found.layout.plant_count
+
+  // Every pair gets a row. Rows follow the input's order, so no pair gets two.
+  claim if succeeds {
+    every first: Plant {
+      every second: Plant {
+        if first < second < plant_count { write_score_row(first: first, second: second) returned _ }
+      }
+    }
+  } except [add]
+
+  claim before write_score_row(_, first, second, _, _) {
+    first < second < plant_count and every write_score_row(_, a, b, _, _) returned _ {
+      a < first or (a == first and b < second)
+    }
+  } except [add]
+
   // Each row has its own pair's verdict.
   claim never uses files except [files.read, add]
   claim before write_score_row(_, first, second, verdict, _) {
@@ -34,10 +65,16 @@ pub fn write_scores<E>(
   add("plant_a,plant_b,relatedness,shared_markers,failure\n")
   layout = found.layout
   for block in 0..layout.block_count() {
+    invariant has_rows_before(block * layout.block_size, 0, plant_count)
+
     strip = found.strip(block, min_shared)
     start = layout.first_plant(block)
     for first in start..start + layout.size_of(block) {
+      invariant has_rows_before(first, 0, plant_count)
+
       for second in first + 1..layout.plant_count {
+        invariant has_rows_before(first, second, plant_count)
+
         verdict = strip.verdict(first, second)
         write_score_row(cells, first, second, verdict, add)
         totals.shortlists[first].offer(second, verdict, partner_count)
