@@ -5,13 +5,58 @@ import ./results { Verdict }
 
 pub data Partner { plant: Plant, similarity: Similarity }
 
+pub data Offer { plant: Plant, verdict: Verdict }
+
+// The lower score ranks first, and in a tie, the plant that's earlier in the input.
+spec fn Partner.ranks_before(self, plant: Plant, score: Int) -> Bool {
+  @similarity.score < score or (@similarity.score == score and @plant < plant)
+}
+
+spec fn Partner.is_from(self, offer: Offer) -> Bool {
+  offer.plant == @plant and offer.verdict == :scored(@similarity)
+}
+
 // `unscored` counts the partners that couldn't be ranked, any of which may really be less related.
-pub type Shortlist { pub readonly partners: List<Partner> = [], pub readonly unscored: Int = 0 }
+pub type Shortlist {
+  pub readonly max_size: Count,
+  pub readonly partners: List<Partner> = [],
+  pub readonly unscored: Int = 0,
+  pub readonly offered: ProofOnly<List<Offer>> = proof_only([]),
+}
+  // Every pair without a score is counted, and the others fill the list as far as they can.
+  claim @unscored == @offered.count(offer => offer.verdict is not :scored(_))
+  claim @partners.size == min(@max_size, @offered.size - @unscored)
 
-pub fn Shortlist.new() -> Shortlist { Shortlist {} }
+  // The list is in order, and has only scores that were really given.
+  claim every later, partner in @partners {
+    every earlier in 0..later {
+      @partners[earlier].ranks_before(partner.plant, partner.similarity.score)
+    }
+  }
+  claim every partner in @partners {
+    any offer in @offered { partner.is_from(offer) }
+  }
 
-// Keeps the `max_size` lowest scores, lowest first. In a tie, the one that was offered first wins.
-pub fn Shortlist.offer(edit self, plant: Plant, verdict: Verdict, max_size: Count) {
+  // A scored partner is left out only if the list is full of those that rank before it.
+  claim every offer in @offered {
+    if offer.verdict is :scored(similarity) {
+      (any partner in @partners { partner.is_from(offer) })
+        or (@partners.size == @max_size
+          and every partner in @partners { partner.ranks_before(offer.plant, similarity.score) })
+    }
+  }
+
+pub fn Shortlist.new(max_size: Count) -> Shortlist {
+  claim result.max_size == max_size and result.offered.is_empty()
+
+  Shortlist { max_size }
+}
+
+// Keeps the `max_size` lowest scores, lowest first. Plants are offered in the input's order.
+pub fn Shortlist.offer(edit self, plant: Plant, verdict: Verdict) {
+  proved require every earlier in @offered { earlier.plant < plant }
+  claim @offered == old @offered + [Offer { plant, verdict }] and @max_size == old @max_size
+
   // A pair without a score is counted, and never ranked.
   claim if verdict is not :scored(_) {
     @partners == old @partners and @unscored == old @unscored + 1
@@ -23,27 +68,28 @@ pub fn Shortlist.offer(edit self, plant: Plant, verdict: Verdict, max_size: Coun
       or (partner.plant == plant and verdict == :scored(partner.similarity))
   }
 
+  @offered = proof_only(@offered + [Offer { plant, verdict }])
   :scored(similarity) = verdict else {
     @unscored += 1
     return
   }
 
   rank = @partners.partition_point(partner => partner.similarity.score <= similarity.score)
-  if rank >= max_size { return }
+  if rank >= @max_size { return }
   @partners.insert(rank, Partner { plant, similarity })
-  @partners.truncate(max_size)
+  @partners.truncate(@max_size)
 }
 
 test "matches a stable sort of the pairs that have scores" (scores: List<u8?>, room: u8) {
   max_size = 1 + room % 5
-  var shortlist = Shortlist.new(), scored = List<Partner>()
+  var shortlist = Shortlist.new(max_size), scored = List<Partner>()
   for plant, score in scores {
     if score is some(value) {
       similarity = Similarity { score: value % 4, shared_markers: 1 }
       scored.push(Partner { plant, similarity })
-      shortlist.offer(plant, :scored(similarity), max_size)
+      shortlist.offer(plant, :scored(similarity))
     } else {
-      shortlist.offer(plant, :failed(:died), max_size)
+      shortlist.offer(plant, :failed(:died))
     }
   }
 

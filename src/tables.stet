@@ -25,6 +25,54 @@ spec fn has_rows_before(first: Int, second: Int, plant_count: Int) -> Bool {
     })
 }
 
+// How many of a plant's pairs come before this one.
+spec fn offer_count(plant: Int, first: Int, second: Int, plant_count: Int) -> Int {
+  if plant < first {
+    plant_count - 1
+  } else if plant == first {
+    second - 1
+  } else if plant < second {
+    first + 1
+  } else {
+    first
+  }
+}
+
+// Whether each shortlist has been offered just its plant's pairs that come before this one.
+spec fn Totals.has_offers_before(
+  self,
+  first: Int,
+  second: Int,
+  plant_count: Int,
+  max_size: Int,
+) -> Bool {
+  @shortlists.size == plant_count and every plant, shortlist in @shortlists {
+    shortlist.max_size == max_size
+      and shortlist.offered.size == offer_count(plant, first, second, plant_count)
+      and every at, offer in shortlist.offered {
+        offer.plant == if at < plant { at } else { at + 1 }
+      }
+  }
+}
+
+spec fn Totals.has_own_verdicts(self, found: Results, min_shared: MarkerCount) -> Bool {
+  every stored: List<u8> {
+    if io.holds(found.scores.file.name, stored) {
+      every plant, shortlist in @shortlists {
+        every offer in shortlist.offered {
+          found.is_verdict(
+            stored,
+            min_shared,
+            min(plant, offer.plant),
+            max(plant, offer.plant),
+            offer.verdict,
+          )
+        }
+      }
+    }
+  }
+}
+
 // Writes a row for each pair, and ranks the partners in the same pass.
 pub fn write_scores<E>(
   names: [Text],
@@ -33,7 +81,8 @@ pub fn write_scores<E>(
   partner_count: Count,
   add: fn([u8]) fails E,
 ) -> Totals {
-  spec plant_count = found.layout.plant_count
+  require names.size == found.layout.plant_count
+  spec plant_count = names.size
 
   // Every pair gets a row. Rows follow the input's order, so no pair gets two.
   claim if succeeds {
@@ -60,25 +109,43 @@ pub fn write_scores<E>(
     }
   } except [add]
 
-  var totals = Totals { shortlists: List.filled(names.size, Shortlist.new()) }
+  // Each plant's shortlist is chosen from all the other plants, by those same verdicts.
+  claim if succeeds {
+    result.has_offers_before(plant_count, plant_count + 1, plant_count, partner_count)
+  }
+
+  claim if succeeds { result.has_own_verdicts(found, min_shared) } except [add]
+
+  var totals = Totals { shortlists: List.filled(names.size, Shortlist.new(partner_count)) }
   cells = names.map(name => name_cell(name))
   add("plant_a,plant_b,relatedness,shared_markers,failure\n")
   layout = found.layout
   for block in 0..layout.block_count() {
     invariant has_rows_before(block * layout.block_size, 0, plant_count)
+    invariant totals.has_offers_before(
+      min(block * layout.block_size, plant_count),
+      min(block * layout.block_size, plant_count) + 1,
+      plant_count,
+      partner_count,
+    )
+    invariant totals.has_own_verdicts(found, min_shared)
 
     strip = found.strip(block, min_shared)
     start = layout.first_plant(block)
     for first in start..start + layout.size_of(block) {
       invariant has_rows_before(first, 0, plant_count)
+      invariant totals.has_offers_before(first, first + 1, plant_count, partner_count)
+      invariant totals.has_own_verdicts(found, min_shared)
 
       for second in first + 1..layout.plant_count {
         invariant has_rows_before(first, second, plant_count)
+        invariant totals.has_offers_before(first, second, plant_count, partner_count)
+        invariant totals.has_own_verdicts(found, min_shared)
 
         verdict = strip.verdict(first, second)
         write_score_row(cells, first, second, verdict, add)
-        totals.shortlists[first].offer(second, verdict, partner_count)
-        totals.shortlists[second].offer(first, verdict, partner_count)
+        totals.shortlists[first].offer(second, verdict)
+        totals.shortlists[second].offer(first, verdict)
         if verdict is :scored(_) { totals.scored += 1 } else { totals.unscored += 1 }
       }
     }
@@ -142,9 +209,9 @@ expect verdict_cells(:too_few_markers(0)) == "NA,0,too few shared markers"
 expect verdict_cells(:failed(:timed_out)) == "NA,NA,helper timed out"
 
 test "every plant is in the partners' table, even one without a score" {
-  var first = Shortlist.new(), second = Shortlist.new(), written = List<u8>()
-  first.offer(1, :scored(Similarity { score: 50_000, shared_markers: 9 }), 1)
-  second.offer(0, :failed(:died), 1)
+  var first = Shortlist.new(1), second = Shortlist.new(1), written = List<u8>()
+  first.offer(1, :scored(Similarity { score: 50_000, shared_markers: 9 }))
+  second.offer(0, :failed(:died))
   write_partners(["a", `b, "wild"`], [first, second], row => written.extend(row))
   expect written.utf8_lossy().lines()[1..]
     == [`a,1,"b, ""wild""",0.050000,9,0`, `"b, ""wild""",NA,,NA,NA,1`]
