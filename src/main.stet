@@ -81,6 +81,17 @@ fn fill_folder(
   input: cli.FileOrDash,
   options: ScoreOptions,
 ) -> Summary {
+  // The tables follow the user's options, and the partners are those that were ranked.
+  claim before tables.write_scores(_, _, min_shared, partner_count, _) {
+    min_shared == options.min_shared and partner_count == options.partners
+  }
+
+  claim before tables.write_partners(_, shortlists, _) {
+    any tables.write_scores(_, _, _, _, _) returned totals {
+      identical(totals.shortlists, shortlists)
+    }
+  }
+
   candidates = Plants.read(io.reader_or_stdin(input.path()), scratch_file())
   team = runner.Options {
     helper_count: min(options.helpers else Process.cpus().size, max(candidates.names.size, 1)),

@@ -3,7 +3,7 @@ import csv
 import io
 import ./blocks { Count, Plant }
 import ./genotype { MarkerCount, Similarity, max_score }
-import ./partners { Shortlist }
+import ./partners { Partner, Shortlist }
 import ./results { Results, Verdict }
 
 // A spreadsheet would read an empty cell as zero.
@@ -166,18 +166,63 @@ fn write_score_row<E>(
 
 // A plant that has no scored partner still gets a row, so that it can't be overlooked.
 pub fn write_partners<E>(names: [Text], shortlists: [Shortlist], add: fn([u8]) fails E) {
+  // Each plant's shortlist is written whole, once, and in order.
+  claim if succeeds {
+    every plant, shortlist in shortlists {
+      every rank in 1..=shortlist.partners.size {
+        write_partner_row(plant: plant, rank: rank) returned _
+      }
+    }
+  } except [add]
+
+  claim before write_partner_row(_, plant, rank, partner, unscored, _) {
+    shortlists.get(plant) is some(shortlist)
+      and shortlist.partners.get(rank - 1) == partner
+      and unscored == shortlist.unscored
+      and every write_partner_row(_, a, b, _, _, _) returned _ {
+        a < plant or (a == plant and b < rank)
+      }
+  } except [add]
+
   cells = names.map(name => name_cell(name))
   add("plant,rank,partner,relatedness,shared_markers,unscored_partners\n")
   for plant, shortlist in shortlists {
+    invariant has_partner_rows_before(shortlists, plant, 1)
+
     if shortlist.partners.is_empty() {
       add("{cells[plant]},{missing},,{missing},{missing},{shortlist.unscored}\n")
     }
 
     for index, partner in shortlist.partners {
-      ranked = "{index + 1},{cells[partner.plant]},{similarity_cells(partner.similarity)}"
-      add("{cells[plant]},{ranked},{shortlist.unscored}\n")
+      invariant has_partner_rows_before(shortlists, plant, index + 1)
+
+      write_partner_row(cells, plant, index + 1, partner, shortlist.unscored, add)
     }
   }
+}
+
+fn write_partner_row<E>(
+  cells: [Text],
+  plant: Plant,
+  rank: Count,
+  partner: Partner,
+  unscored: Int,
+  add: fn([u8]) fails E,
+) {
+  ranked = "{rank},{cells[partner.plant]},{similarity_cells(partner.similarity)}"
+  add("{cells[plant]},{ranked},{unscored}\n")
+}
+
+// Whether the rows so far are all those that come before this plant's row of this rank.
+spec fn has_partner_rows_before(shortlists: [Shortlist], plant: Int, rank: Int) -> Bool {
+  (every a, shortlist in shortlists {
+    every b in 1..=shortlist.partners.size {
+      if a < plant or (a == plant and b < rank) { write_partner_row(plant: a, rank: b) returned _ }
+    }
+  })
+    and (every write_partner_row(_, a, b, _, _, _) returned _ {
+      a < plant or (a == plant and b < rank)
+    })
 }
 
 // Names are the only cells that may need quotes.
