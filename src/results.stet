@@ -58,7 +58,6 @@ pub fn ScoreFile.add(self, answers: [Similarity?]) -> Size {
   var encoded = List<u8>()
   for done, answer in answers {
     invariant encoded.size == done * pair_bytes
-    invariant every position in 0..done { is_stored(encoded, 0, position, answers[position]) }
 
     encoded.append(encode_pair(answer))
   }
@@ -136,11 +135,6 @@ pub fn Results.strip(self, low: Block, min_shared: MarkerCount) -> Strip {
 
   var strip = Strip { layout: @layout, low, tiles: [] }
   for high in low..@layout.block_count() {
-    invariant strip.layout == @layout and strip.low == low and strip.tiles.size == high - low
-    invariant every stored: List<u8> {
-      if io.holds(@scores.file.name, stored) { strip.is_from(self, stored, min_shared) }
-    }
-
     strip.tiles.push(@verdicts(Tile { low, high }, min_shared))
   }
 

@@ -1,4 +1,6 @@
 // The two tables that a run writes.
+part proofs/tables
+
 import csv
 import io
 import ./blocks { Count, Plant }
@@ -11,50 +13,7 @@ const missing = "NA"
 
 pub data Totals { scored: Int = 0, unscored: Int = 0, shortlists: List<Shortlist> }
 
-// Whether the rows so far are those of all the pairs that come before this one, and no others.
-spec fn has_rows_before(first: Int, second: Int, plant_count: Int) -> Bool {
-  (every a: Plant {
-    every b: Plant {
-      if a < b < plant_count and (a < first or (a == first and b < second)) {
-        write_score_row(first: a, second: b) returned _
-      }
-    }
-  })
-    and (every write_score_row(_, a, b, _, _) returned _ {
-      a < first or (a == first and b < second)
-    })
-}
-
-// How many of a plant's pairs come before this one.
-spec fn offer_count(plant: Int, first: Int, second: Int, plant_count: Int) -> Int {
-  if plant < first {
-    plant_count - 1
-  } else if plant == first {
-    second - 1
-  } else if plant < second {
-    first + 1
-  } else {
-    first
-  }
-}
-
-// Whether each shortlist has been offered just its plant's pairs that come before this one.
-spec fn Totals.has_offers_before(
-  self,
-  first: Int,
-  second: Int,
-  plant_count: Int,
-  max_size: Int,
-) -> Bool {
-  @shortlists.size == plant_count and every plant, shortlist in @shortlists {
-    shortlist.max_size == max_size
-      and shortlist.offered.size == offer_count(plant, first, second, plant_count)
-      and every at, offer in shortlist.offered {
-        offer.plant == if at < plant { at } else { at + 1 }
-      }
-  }
-}
-
+// Whether each shortlist was offered only its own pairs' verdicts.
 spec fn Totals.has_own_verdicts(self, found: Results, min_shared: MarkerCount) -> Bool {
   every stored: List<u8> {
     if io.holds(found.scores.file.name, stored) {
@@ -111,7 +70,13 @@ pub fn write_scores<E>(
 
   // Each plant's shortlist is chosen from all the other plants, by those same verdicts.
   claim if succeeds {
-    result.has_offers_before(plant_count, plant_count + 1, plant_count, partner_count)
+    result.shortlists.size == plant_count and every plant, shortlist in result.shortlists {
+      shortlist.max_size == partner_count
+        and shortlist.offered.size == plant_count - 1
+        and every at, offer in shortlist.offered {
+          offer.plant == if at < plant { at } else { at + 1 }
+        }
+    }
   }
 
   claim if succeeds { result.has_own_verdicts(found, min_shared) } except [add]
@@ -187,8 +152,6 @@ pub fn write_partners<E>(names: [Text], shortlists: [Shortlist], add: fn([u8]) f
   cells = names.map(name => name_cell(name))
   add("plant,rank,partner,relatedness,shared_markers,unscored_partners\n")
   for plant, shortlist in shortlists {
-    invariant has_partner_rows_before(shortlists, plant, 1)
-
     if shortlist.partners.is_empty() {
       add("{cells[plant]},{missing},,{missing},{missing},{shortlist.unscored}\n")
     }
@@ -211,18 +174,6 @@ fn write_partner_row<E>(
 ) {
   ranked = "{rank},{cells[partner.plant]},{similarity_cells(partner.similarity)}"
   add("{cells[plant]},{ranked},{unscored}\n")
-}
-
-// Whether the rows so far are all those that come before this plant's row of this rank.
-spec fn has_partner_rows_before(shortlists: [Shortlist], plant: Int, rank: Int) -> Bool {
-  (every a, shortlist in shortlists {
-    every b in 1..=shortlist.partners.size {
-      if a < plant or (a == plant and b < rank) { write_partner_row(plant: a, rank: b) returned _ }
-    }
-  })
-    and (every write_partner_row(_, a, b, _, _, _) returned _ {
-      a < plant or (a == plant and b < rank)
-    })
 }
 
 // Names are the only cells that may need quotes.

@@ -14,12 +14,8 @@ pub proof fn similarity_is_symmetric(a: Genotype, b: Genotype) {
   scale = count * a.ploidy * b.ploidy
   prove count == shared_before(b.packed, a.packed, markers)
   prove total == distance_before(b.packed, b.ploidy, a.packed, a.ploidy, markers)
-  prove scale == count * b.ploidy * a.ploidy
   if a.similarity(b) returns some(x) and b.similarity(a) returns some(y) {
-    prove is_nearest(x.score, 1_000_000 * (scale - total), scale)
-    prove is_nearest(y.score, 1_000_000 * (scale - total), scale)
     nearest_is_unique(x.score, y.score, 1_000_000 * (scale - total), scale)
-    prove x.score == y.score
   }
 }
 
@@ -40,9 +36,6 @@ proof fn nearest_is_unique(x: Int, y: Int, numerator: Int, denominator: Int) {
   claim if is_nearest(x, numerator, denominator) and is_nearest(y, numerator, denominator) {
     x == y
   }
-
-  prove if x >= y + 2 { x * denominator >= y * denominator + 2 * denominator }
-  prove if y >= x + 2 { y * denominator >= x * denominator + 2 * denominator }
 }
 
 // The sums over a run of bytes continue those over the bytes before it.
