@@ -1,6 +1,7 @@
 // These tests run the real main on a simulated machine.
 import exec { Script, ScriptStep }
-import server/scenarios { CommandResult, read_file, run_command, write_file }
+import io
+import server/scenarios { CommandResult, main_host, read_file, run_command, write_file }
 
 // A load of diploid plants with two markers each, which are packed in one byte.
 fn load(block: Int, plants: [u8]) -> List<u8> {
@@ -143,6 +144,17 @@ test "bad input writes nothing, and earlier results are never replaced" with sce
     write_file("out/scores.csv", "last year's")
     expect run_command("score plants.csv --out out").exit_code == 2
     expect read_file("out/scores.csv") == "last year's"
+  })
+}
+
+test "not even an empty folder or a file is replaced" with scenarios {
+  in_garden(() => {
+    main_host().run_function(() => io.make_folders("empty") catch e { panic("{e}") })
+    out = each("empty", "plants.csv")
+    expect run_command("score plants.csv --out {out}")
+      == CommandResult { exit_code: 2, stderr: "parents: \"{out}\": it already exists\n" }
+
+    expect read_file("empty/scores.csv") is none and read_file("plants.csv") == garden
   })
 }
 

@@ -204,6 +204,12 @@ expect verdict_cells(:scored(Similarity { score: 1_000_000, shared_markers: 7 })
 expect verdict_cells(:too_few_markers(0)) == "NA,0,too few shared markers"
 expect verdict_cells(:failed(:timed_out)) == "NA,NA,helper timed out"
 
+test "a score is written with six places, and reads back as itself" (similarity: Similarity) {
+  [score, shared] = similarity_cells(similarity).split(',').list() else panic("expected two cells")
+  expect score.size == 8 and score[1] == '.' and score.replace(".", "").to_int() == similarity.score
+  expect shared.to_int() == similarity.shared_markers
+}
+
 test "every plant is in the partners' table, even one without a score" {
   var first = Shortlist.new(1), second = Shortlist.new(1), written = List<u8>()
   first.offer(1, :scored(Similarity { score: 50_000, shared_markers: 9 }))
