@@ -81,6 +81,10 @@ fn fill_folder(
   input: cli.FileOrDash,
   options: ScoreOptions,
 ) -> Summary {
+  claim before runner.run(team, _, _) {
+    team.patience == options.patience and team.timeout == options.timeout
+  }
+
   // The tables follow the user's options, and the partners are those that were ranked.
   claim before tables.write_scores(_, _, min_shared, partner_count, _) {
     min_shared == options.min_shared and partner_count == options.partners
