@@ -80,24 +80,57 @@ or `-` if no markers are shared. Pairs are ordered by A's plant and then B's. If
 is paired only with later ones.
 
 ## What's proved, and what's tested
-Proved:
+The proofs cover the stages that a score goes through, in runs that don't panic. The pipes and files
+between the stages are only tested.
+
+Proved of the scores:
+- A plant's calls are packed without any being changed, moved or invented, and a helper that accepts
+  a plant's record gets that same plant.
+- The built-in helper's score is identity by state as defined above, rounded to the nearest
+  millionth, with halves going to the even digit. It has none just when no marker is shared. The
+  order of two plants doesn't matter, and clones score 1 however many of their calls are missing.
+- Its answer has each pair's own score, at the position where the scheduler looks for that pair.
+
+Proved of the tables:
+- Every pair gets exactly one row of scores.csv, in the input's order. That row is given its tile's
+  failure, or else the answer that's stored for that pair, judged by `--min-shared`. This supposes
+  that the scratch file doesn't change while it's read.
+- A missing score is still missing after it's encoded for the scratch file and decoded. A pair
+  without a score is formatted as `NA`, and isn't ranked.
+- Each plant's partners are chosen from all the other plants, by those same scores. They're the
+  lowest, in order, with ties in the input's order. There are `--partners` of them unless fewer have
+  a score, none that's left out is lower, and `unscored_partners` counts the pairs without one. Each
+  gets one row of partners.csv, with its rank.
+- These proofs stop at the values that a row is made from. Its text is only tested, apart from `NA`.
+
+Proved of the helpers' work:
 - When the scheduling finishes, every tile has an outcome, which is its scores or a failure, in
   whatever order helpers answer, stall or die. An outcome is never replaced, and every pair belongs
   to one of those tiles.
+- The limit that the schedule keeps to is the user's `--max-blocks`, and so is the one that any
+  helper is told.
 - The schedule asks for a load only if the helper has room and lacks that block, and for a
   comparison only if it has both blocks. A block counts as held from the helper's confirmation of
   its load until that of its drop, or the helper's loss. The event loop sends only the steps that
   the schedule chose. Turning those into bytes, and reading the replies, are only tested.
-- A missing score is still missing after it's encoded for the scratch file and decoded. A pair
-  without a score is formatted as `NA`, and isn't ranked.
+- No reply is accepted while part of its request or block is waiting to be queued for the pipe.
+  Keeping track of what's waiting is only tested. The last 256 KB may still be in that queue when a
+  reply is accepted, but no later request can overtake them.
+- A helper has a time at which it turns slow just while it owes an answer. Each start or request
+  sets its time limit to `--timeout`, and an accepted answer lifts that limit. When those times fall
+  due, and what happens then, are only tested.
 
 Checked on every reply: it answers the request that was made, has a word for each pair, and has
 numbers in range. A helper that fails that check is replaced. The built-in helper also refuses to
-exceed its limit, or to compare a block that it lacks.
+exceed its limit, or to compare a block that it lacks. Nothing checks a `--helper-program`'s
+arithmetic.
 
 Only tested:
-- The scores' arithmetic, the order of partners, and that each pair gets one row with its own score.
+- Reading the CSV, sending each block's own records, and that the scratch files give back what was
+  written. Whole runs of the built program are compared with an exact plain version.
+- The row of a plant that has no scored partner, the summary and the exit code.
 - That every run ends, and that the others finish the work of a helper that stalls, dies or babbles.
-- That healthy helpers' loads are within 15% of a lower bound, for 60 blocks and 1 or 4 helpers.
-- That the tables appear whole and together, despite kills, power cuts and failing disks, and that
-  no helper outlives the run.
+- That healthy helpers' loads are within 15% of a lower bound, for 60 blocks, 1 or 4 helpers and
+  limits of 2, 4 and 8. For 4 and 8, they're also counted on the pipes of a whole run.
+- That the tables appear whole and together and replace nothing, despite kills, power cuts and
+  failing disks, and that no helper outlives the run.
