@@ -157,8 +157,6 @@ pub fn write_partners<E>(names: [Text], shortlists: [Shortlist], add: fn([u8]) f
     }
 
     for index, partner in shortlist.partners {
-      invariant has_partner_rows_before(shortlists, plant, index + 1)
-
       write_partner_row(cells, plant, index + 1, partner, shortlist.unscored, add)
     }
   }

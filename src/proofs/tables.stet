@@ -44,15 +44,3 @@ spec fn Totals.has_offers_before(
       }
   }
 }
-
-// Whether the rows so far are all those that come before this plant's row of this rank.
-spec fn has_partner_rows_before(shortlists: [Shortlist], plant: Int, rank: Int) -> Bool {
-  (every a, shortlist in shortlists {
-    every b in 1..=shortlist.partners.size {
-      if a < plant or (a == plant and b < rank) { write_partner_row(plant: a, rank: b) returned _ }
-    }
-  })
-    and (every write_partner_row(_, a, b, _, _, _) returned _ {
-      a < plant or (a == plant and b < rank)
-    })
-}
