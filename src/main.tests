@@ -343,6 +343,23 @@ test "a stand-in that has long been idle isn't taken for slow itself" with scena
   })
 }
 
+test "a helper that works does the tile whose new helpers keep dying" with scenarios {
+  in_garden(() => {
+    var healthy = first_helper_taking(1s, 1s)
+    _ = healthy.steps.pop()
+    healthy.steps.append([
+      :read_until("compare 1 1\n"),
+      :stdout("scores 1 1 750000:3\n"),
+      :read_to_end,
+    ])
+    Exec.register_once("cramped", healthy)
+    Exec.register("cramped", Script { steps: [:stdout("ready\n"), :read_until("load")], code: 1 })
+    ran = run_command("{two_blocks} --helpers 2 --helper-program cramped")
+    expect rows_of("out/scores.csv") == garden_scores
+    expect ran.exit_code == 0 and ran.stderr == "parents: helper 2 exited with code 1\n".repeat(2)
+  })
+}
+
 // In blocks of two, these are the tiles of the garden's pairs, in the order of their rows.
 const garden_tiles: List<Text> = ["0 0", "0 1", "0 1", "0 1", "0 1", "1 1"]
 
