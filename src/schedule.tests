@@ -224,3 +224,32 @@ test "whatever the helpers do, and in any order, each tile gets one outcome" (
   team.finish()
   if not events.any(event => event is :kill(_)) { expect team.failures().is_empty() }
 }
+
+test "one healthy helper, however slow, saves every tile from those that can't compare" (
+  extra_blocks: Few,
+  extra_room: Few,
+  choice: Few,
+  events: List<Event>,
+) {
+  var team = Team.new(4 + extra_blocks, 4, 2 + extra_room)
+  team.dispatch()
+  healthy = choice % team.helpers.count(fake => fake.is_running)
+  for _ in 0..10 {
+    for event in events {
+      match event {
+        :answer(helper, times) => for _ in 0..=times {
+          is_comparing = team.helpers[helper].owed is some(:send(:compare(_)))
+          if helper == healthy or not is_comparing { team.answer(helper) }
+          team.dispatch()
+        }
+        :stall(helper) => team.stall(helper)
+        :kill(helper) => if helper != healthy { team.kill(helper, :died) }
+      }
+
+      team.dispatch()
+    }
+  }
+
+  team.finish()
+  expect team.failures().is_empty()
+}
