@@ -59,7 +59,9 @@ A *tile* is all the pairs between two blocks, or within one. A helper with room 
 c − 1 in place and passes the later ones through its last slot, so each load serves c − 1 tiles. An
 idle helper takes half of another's remaining tiles, or repeats the one that a slow helper is stuck
 on, and the first answer counts. A tile fails only after it has cost three helpers, or if no helper
-can be started.
+can be started. Its last attempt is kept for a helper that has finished some comparison, as long as
+another is running that has, or still may. So if there's memory for only some of the helpers, those
+do the work, and the rest wait.
 
 In src/, `routes`, `backlog`, `holdings`, `ledger` and `schedule` make those decisions without any
 input or output. `runner` and `link` handle the processes and pipes.

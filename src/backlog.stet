@@ -32,6 +32,12 @@ pub fn Backlog.is_empty(self) -> Bool {
 
 pub fn Backlog.route_of(self, helper: Helper) -> read Route { @routes[helper] }
 
+// Returns the tile that `next` would give this helper, if that would come from an unclaimed route.
+pub fn Backlog.next_unclaimed(self, helper: Helper) -> Tile? {
+  if not @routes[helper].is_empty() { return none }
+  (try @routes[@helper_count..].last()).last()
+}
+
 // Removes and returns the helper's next tile. When its route has ended, it gets an unclaimed one,
 // or else part of another helper's. `is_slow` has an item for each helper.
 pub fn Backlog.next(edit self, helper: Helper, is_slow: [Bool]) -> Tile? {

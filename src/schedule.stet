@@ -16,6 +16,7 @@ type Seat {
   holdings: Holdings,
   process: ProcessState = :absent,
   tile: Tile? = none,
+  has_compared: Bool = false,  // Whether this process has finished a comparison.
   failed_starts: Size = 0,
 }
   claim @process is :ready or @holdings.awaiting is none
@@ -109,9 +110,10 @@ pub fn Schedule.next_action(edit self, helper: Helper, is_slow: [Bool]) -> Actio
   }
 
   if not @seats[helper].can_take_action() { return none }
+  is_held_back = @backlog.next_unclaimed(helper) is some(first) and not @may_try(helper, first)
   tile = try (@unsettled_tile(@seats[helper])
-    else @backlog.next(helper, is_slow)
-    else @stalled_tile(is_slow))
+    else (if is_held_back { none } else { @backlog.next(helper, is_slow) })
+    else @stalled_tile(helper, is_slow))
   edit seat = @seats[helper]
   seat.tile = tile
   if seat.process is :absent {
@@ -125,17 +127,25 @@ pub fn Schedule.next_action(edit self, helper: Helper, is_slow: [Bool]) -> Actio
 // Returns a tile that only slow helpers are working on. They carry on beside the helper that stands
 // in for them, and the first answer counts. Each stand-in uses an attempt, or helpers could take
 // turns for ever on a tile that hangs them all.
-fn Schedule.stalled_tile(self, is_slow: [Bool]) -> Tile? {
+fn Schedule.stalled_tile(self, stand_in: Helper, is_slow: [Bool]) -> Tile? {
   for seat in @seats {
     tile = @unsettled_tile(seat) else continue
     workers =
       List.filled_by(@seats.size, helper => helper).filter(helper => @seats[helper].tile == tile)
-    if workers.all(helper => is_slow[helper]) and workers.size < @attempts_left(tile) {
-      return tile
-    }
+    if workers.all(helper => is_slow[helper]) and @may_try(stand_in, tile) { return tile }
   }
 
   none
+}
+
+// If memory is short, each new process may die while the older ones are well. So a tile's last
+// attempt is kept for a process that has finished a comparison, while there is one or may yet be.
+fn Schedule.may_try(self, helper: Helper, tile: Tile) -> Bool {
+  spare_attempts = @attempts_left(tile) - @seats.count(seat => seat.tile == tile)
+  if spare_attempts != 1 { return spare_attempts > 1 }
+  @seats[helper].has_compared or not @seats.any(seat => {
+    seat.tile != tile and (seat.has_compared or @unsettled_tile(seat) is not none)
+  })
 }
 
 // Returns false, and changes nothing, if the report isn't the answer that the helper owed.
@@ -175,6 +185,7 @@ fn Seat.accept(edit self, report: Report) -> Bool {
   if is_expected {
     @process = :ready
     @failed_starts = 0
+    if report is :compared(_, _) { @has_compared = true }
   }
 
   is_expected
