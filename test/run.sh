@@ -56,6 +56,20 @@ do
   wait_for all_gone
 done
 
+# The scheduler is suspended, as by Ctrl-Z, for longer than the time limit. That's no helper's fault.
+export MISHAP='touch started; until [ -e resumed ]; do sleep 0.1; done; exec "$PROGRAM" "$@"'
+rm -rf first
+"$PROGRAM" score plants.csv --out paused --helper-program ./flaky --timeout 4s 2> log &
+scheduler=$!
+wait_for test -e started
+kill -STOP $scheduler
+sleep 5
+kill -CONT $scheduler
+touch resumed
+wait $scheduler
+diff /dev/null log
+diff -r healthy paused
+
 # However the scheduler is ended, it leaves no helper and no table.
 export MISHAP='echo ready; touch stuck; sleep 600'
 for ending in KILL:137 TERM:143; do
