@@ -343,6 +343,40 @@ test "a stand-in that has long been idle isn't taken for slow itself" with scena
   })
 }
 
+fn run_with_pause(command: Str, start: Duration, length: Duration) -> CommandResult {
+  (ran, _) = tasks.all(
+    () => run_command(command),
+    () => {
+      _ = tasks.sleep(start)
+      main_host().pause(length)
+    },
+  )
+
+  ran
+}
+
+test "a pause of any length, during any request, costs no helper" with scenarios {
+  in_garden(() => {
+    Exec.register_once("/proc/self/exe", first_helper_taking(10s, 10s))
+    (start, length) = (10s * each(0..5) + each(1ms, 9s), each(1s, 15s, 1h))
+    ran = run_with_pause("{two_blocks} --helpers 2 --patience 20s --timeout 20s", start, length)
+    expect ran.exit_code == 0 and ran.stderr == ""
+    expect Exec.calls.size == 2 and Exec.stdin_of(1).count("compare") == 1
+    expect rows_of("out/scores.csv") == garden_scores
+  })
+}
+
+test "after a pause, a helper that hangs has just the rest of its time" with scenarios {
+  in_garden(() => {
+    Exec.register_once("/proc/self/exe", script_after_load(:sleep(24h)))
+    (began, length) = (Clock.monotonic(), each(1s, 1h))
+    command = "score plants.csv --out out --helpers 1 --timeout 20s"
+    ran = run_with_pause(command, each(500ms, 15500ms), length)
+    expect ran.exit_code == 0 and ran.stderr == "parents: helper 1 timed out\n"
+    expect 18s <= Clock.monotonic() - began - length < 20100ms
+  })
+}
+
 test "a helper that works does the tile whose new helpers keep dying" with scenarios {
   in_garden(() => {
     var healthy = first_helper_taking(1s, 1s)
