@@ -30,6 +30,8 @@
 - A failed tile fails all of its pairs, with the way that its last helper was lost.
 - A helper that fails to start three times in a row isn't started again. If that leaves none, the
   tables are still written, and the remaining pairs say so.
+- `--patience` and `--timeout` are checked at least ten times a second. If the run is suspended, as
+  by Ctrl-Z, at most 0.2 s of that pause counts toward them.
 - Helpers are started only when there's work for them, and there are never more than plants.
 - The output folder mustn't exist yet, and its parent must.
 - A run that's interrupted keeps no scores. After SIGKILL or a power cut, a hidden folder stays

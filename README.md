@@ -118,9 +118,9 @@ Proved of the helpers' work:
 - No reply is accepted while part of its request or block is waiting to be queued for the pipe.
   Keeping track of what's waiting is only tested. The last 256 KB may still be in that queue when a
   reply is accepted, but no later request can overtake them.
-- A helper has a time at which it turns slow just while it owes an answer. Each start or request
-  sets its time limit to `--timeout`, and an accepted answer lifts that limit. When those times fall
-  due, and what happens then, are only tested.
+- A helper is timed from each start or request until its answer or its loss, and at no other time.
+  A check of those times ends just the helpers that have reached `--timeout`. The clock, how often
+  it's checked, and `--patience` are only tested.
 
 Checked on every reply: it answers the request that was made, has a word for each pair, and has
 numbers in range. A helper that fails that check is replaced. The built-in helper also refuses to

@@ -14,6 +14,7 @@ import ./plants { Plants }
 import ./protocol { Reply }
 import ./results { Results, ScoreFile }
 import ./schedule { Action, Report, Schedule }
+import ./stopwatch { Stopwatch }
 
 pub data Options {
   helper_count: Count,
@@ -34,12 +35,12 @@ unique type Runner {
   scores: ScoreFile,
   schedule: Schedule,
   processes: Children<Helper>,
-  links: Map<Helper, Link> = Map(),  // A helper that's being stopped has none.
-  slow_at: Map<Helper, MonotonicTime> = Map(),
+  links: Map<Helper, Link> = Map(),         // A helper that's being stopped has none.
+  asked_at: Map<Helper, Duration> = Map(),  // Times are by the run's stopwatch.
   traffic: Traffic = Traffic {},
 }
-  // A helper can turn slow if it owes an answer, and only then.
-  claim every helper: Helper { @slow_at.has(helper) == @schedule.is_waiting_for(helper) }
+  // A helper is timed if it owes an answer, and only then.
+  claim every helper: Helper { @asked_at.has(helper) == @schedule.is_waiting_for(helper) }
 
 // Has helpers compare every pair, until each has an answer or has been given up.
 pub fn run(options: Options, candidates: Plants, take scratch: io.File) -> (Results, Traffic) {
@@ -52,6 +53,10 @@ pub fn run(options: Options, candidates: Plants, take scratch: io.File) -> (Resu
 
   claim never uses Link.queue except [Runner.send]
 
+  // A helper has no time limit but the one that's kept by the stopwatch.
+  claim never uses Children.set_time_limit except [Runner.end_overdue]
+  claim before Children<Helper>.add(_, _, _, limit, _) { limit == forever }
+
   layout = Layout { plant_count: candidates.names.size, block_size: options.block_size }
 
   var runner = Runner {
@@ -63,12 +68,13 @@ pub fn run(options: Options, candidates: Plants, take scratch: io.File) -> (Resu
     processes: Children<Helper>.new(link.piece_bytes),
   }
 
+  var watch = Stopwatch.new()
   while not runner.schedule.is_finished() {
     if tasks.cancel_reason() is some(reason) { fail reason }
-    now = Clock.monotonic()
+    now = watch.elapsed()
+    runner.end_overdue(now)
     runner.dispatch(now)
-    patience = runner.time_until_slow(now)
-    tasks.limit_waits(patience, () => runner.processes.wait())
+    tasks.limit_waits(stopwatch.tick, () => runner.processes.wait())
     while take runner.processes.next() is some(event) { runner.handle(event) }
   }
 
@@ -76,33 +82,40 @@ pub fn run(options: Options, candidates: Plants, take scratch: io.File) -> (Resu
   (Results { layout, ledger: runner.schedule.ledger, scores: take runner.scores }, runner.traffic)
 }
 
-// The loop has to wake when another helper turns slow, since an idle one may then take its work.
-fn Runner.time_until_slow(self, now: MonotonicTime) -> Duration {
-  soonest = @slow_at.values().filter(time => time > now).min() else return forever
-  soonest - now
+fn Runner.has_waited(self, helper: Helper, time: Duration, now: Duration) -> Bool {
+  @asked_at.get(helper) is some(asked) and now - asked >= time
 }
 
-fn Runner.dispatch(edit self, now: MonotonicTime) {
-  // Whatever a helper is asked to do, it has the user's time limit for it.
-  claim if succeeds {
-    after Schedule.next_action(_, helper, _) returned some(_) {
-      Children<Helper>.set_time_limit(_, helper, old @options.timeout) called
-    }
+fn Runner.end_overdue(edit self, now: Duration) {
+  // A helper is timed out if it has owed an answer for the user's time limit, and only then.
+  spec asked_at = old @asked_at
+  spec timeout = old @options.timeout
+  claim every helper, asked in asked_at {
+    if now - asked >= timeout { Children<Helper>.set_time_limit(_, helper, 0s) called }
   }
 
-  is_slow = List.filled_by(
-    @options.helper_count,
-    helper => @slow_at.get(helper) is some(time) and time <= now,
-  )
+  claim before Children<Helper>.set_time_limit(_, helper, _) {
+    asked_at.get(helper) is some(asked) and now - asked >= timeout
+  }
+
+  for helper, _ in @asked_at {
+    if @has_waited(helper, @options.timeout, now) { @processes.set_time_limit(helper, 0s) }
+  }
+}
+
+fn Runner.dispatch(edit self, now: Duration) {
+  // Whatever a helper is asked to do, its time starts then, and isn't started again.
+  claim every helper, asked in @asked_at { asked == ((old @asked_at).get(helper) else now) }
+
+  is_slow =
+    List.filled_by(@options.helper_count, helper => @has_waited(helper, @options.patience, now))
   for helper in 0..is_slow.size {
     action = @schedule.next_action(helper, is_slow) else continue
-    @slow_at[helper] = now + @options.patience
+    @asked_at[helper] = now
     match action {
       :start => @start(helper)
       :send(step) => @send(helper, step)
     }
-
-    @processes.set_time_limit(helper, @options.timeout)
   }
 }
 
@@ -160,7 +173,7 @@ fn Runner.handle(edit self, take event: children.Event<Helper>) {
       (cause, description) = explain(ending.status)
       Log.line("parents: helper {helper + 1} {description}")
       _ = @links.swap_remove(helper)
-      _ = @slow_at.swap_remove(helper)
+      _ = @asked_at.swap_remove(helper)
       @schedule.lose(helper, cause)
     }
     :error(_, _) => panic("a helper's standard error isn't piped")
@@ -168,16 +181,10 @@ fn Runner.handle(edit self, take event: children.Event<Helper>) {
 }
 
 fn Runner.receive(edit self, helper: Helper, take arrived: List<u8>) {
-  // A helper that has answered can stay idle for any length of time.
-  claim after Schedule.accept(_, _, _) returned true {
-    Children<Helper>.set_time_limit(_, helper, forever) called
-  }
-
   if not @links.has(helper) { return }
   while @links[helper].next_reply(edit arrived) is some(reply) {
     if not @schedule.accept(helper, @report_for(reply)) { fail InvalidReply {} }
-    _ = @slow_at.swap_remove(helper)
-    @processes.set_time_limit(helper, forever)
+    _ = @asked_at.swap_remove(helper)
   }
 }
 
