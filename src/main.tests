@@ -198,6 +198,14 @@ test "each helper is told the user's limit, and is filled to it and no further" 
   })
 }
 
+test "a generous limit leaves no helper unused" with scenarios {
+  in_garden(() => {
+    command = "score - --out out --block-size 1 --helpers 4 --max-blocks 1000"
+    expect run_command(command, input: plantation(16)).exit_code == 0
+    expect Exec.calls.size == 4
+  })
+}
+
 test "a whole run's loads stay near the fewest possible, and are counted truly" with scenarios {
   in_garden(() => {
     (block_count, helper_count, limit) = (60, each(1, 4), each(4, 8))
