@@ -124,6 +124,18 @@ test "loads stay near the fewest that any schedule could need" {
   expect team.loads <= fewest * 115 / 100
 }
 
+test "equally quick helpers share the work evenly, whatever their limit" {
+  helper_count = each(2..5)
+  var team = Team.new(each(30, 47), helper_count, each(2, 3, 8, 29, 30, 31, 100, Int.max_value()))
+  var answered = List.filled(helper_count, 0)
+  team.finish_with((edit playing, helper) => {
+    playing.answer(helper)
+    answered[helper] += 1
+  })
+
+  expect answered.all(count => count * helper_count <= answered.sum() * 3 / 2)
+}
+
 test "an answer that wasn't asked for is refused, and settles nothing" {
   var team = Team.new(2, 1, 2)
   team.dispatch()
