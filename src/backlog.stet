@@ -6,7 +6,7 @@ import ./routes { Route }
 pub type Helper = Size
 
 // The first `helper_count` routes are the helpers' own, and the rest are unclaimed.
-pub type Backlog { helper_count: Count, limit: BlockLimit, routes: List<Route> }
+pub type Backlog { helper_count: Count, band_size: Size, routes: List<Route> }
 
 pub spec fn Backlog.has(self, tile: Tile) -> Bool { routes.covers(@routes, tile) }
 
@@ -17,7 +17,7 @@ pub fn Backlog.new(block_count: Size, helper_count: Count, limit: BlockLimit) ->
 
   Backlog {
     helper_count,
-    limit,
+    band_size: min(limit - 1, block_count),
     routes: List.filled(helper_count, List<Tile>()) + routes.plan(block_count, limit),
   }
 }
@@ -61,7 +61,7 @@ pub fn Backlog.next(edit self, helper: Helper, is_slow: [Bool]) -> Tile? {
 fn Backlog.choose_donor(self, is_slow: [Bool]) -> Helper? {
   List
     .filled_by(@helper_count, helper => helper)
-    .filter(helper => is_slow[helper] or routes.is_worth_splitting(@routes[helper], @limit))
+    .filter(helper => is_slow[helper] or routes.is_worth_splitting(@routes[helper], @band_size))
     .max_by(helper => @routes[helper].size)
 }
 

@@ -78,9 +78,9 @@ pub fn needed_last(take candidates: List<Block>, route: Route) -> Block {
   candidates[0]
 }
 
-// Both halves of a route need its band, so a split costs up to `limit - 1` extra loads. It pays
+// Both halves of a route need its band, so a split costs up to `band_size` extra loads. It pays
 // only if it moves at least that many comparisons to a helper that would be idle.
-pub fn is_worth_splitting(route: Route, limit: BlockLimit) -> Bool { route.size / 2 >= limit - 1 }
+pub fn is_worth_splitting(route: Route, band_size: Size) -> Bool { route.size / 2 >= band_size }
 
 test "every tile is in exactly one route" {
   block_count = each(0..12)
