@@ -109,6 +109,9 @@ Proved of the helpers' work:
 - When the scheduling finishes, every tile has an outcome, which is its scores or a failure, in
   whatever order helpers answer, stall or die. An outcome is never replaced, and every pair belongs
   to one of those tiles.
+- A tile gets scores only from the answer to a comparison that was asked for. It fails only after
+  three helpers were lost on it, or the schedule has given up starting any. When it gives up, and
+  which helper gets a tile's last attempt, are only tested.
 - The limit that the schedule keeps to is the user's `--max-blocks`, and so is the one that any
   helper is told.
 - The schedule asks for a load only if the helper has room and lacks that block, and for a

@@ -40,6 +40,7 @@ pub fn Ledger.settle(edit self, tile: Tile, outcome: Outcome) {
 
 pub fn Ledger.fail_all(edit self, tiles: [Tile], cause: Failure) {
   claim every tile in tiles { @is_settled(tile) }
+  claim every tile, outcome in @outcomes { (old @outcomes).has(tile) or outcome == :failed(cause) }
 
   for tile in tiles { @settle(tile, :failed(cause)) }
 }

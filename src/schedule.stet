@@ -45,6 +45,13 @@ pub type Schedule {
     }
   }
 
+  // A tile fails only after it has cost three helpers, or when no helper is left to try it.
+  claim every tile, outcome in @ledger.outcomes {
+    if outcome is :failed(_) {
+      (@losses.get(tile) else 0) >= 3 or every seat in @seats { seat.process is :retired }
+    }
+  }
+
   // A tile's outcome never changes, and nor does a helper's limit.
   claim every method {
     every tile, outcome in old @ledger.outcomes { @ledger.outcomes.get(tile) == outcome }
@@ -62,6 +69,7 @@ pub spec fn Schedule.is_waiting_for(self, helper: Helper) -> Bool {
 
 pub fn Schedule.new(block_count: Size, helper_count: Count, limit: BlockLimit) -> Schedule {
   claim result.block_count == block_count
+  claim result.ledger.outcomes.is_empty() and result.losses.is_empty()
   claim every helper: Helper { not result.is_waiting_for(helper) }
   claim every seat in result.seats {
     seat.holdings.limit == limit and seat.holdings.loaded.is_empty()
@@ -89,6 +97,8 @@ fn Schedule.unsettled_tile(self, seat: Seat) -> Tile? {
 // Returns none if the helper is busy, or there's nothing for it to do at present. `is_slow` says
 // which helpers have owed an answer for longer than the user is willing to wait.
 pub fn Schedule.next_action(edit self, helper: Helper, is_slow: [Bool]) -> Action? {
+  claim identical(@ledger, old @ledger) and identical(@losses, old @losses)
+
   // Each request is allowed by what this helper has confirmed so far.
   spec held = old @seats[helper].holdings
   claim identical(@seats[helper].holdings.loaded, held.loaded)
@@ -158,6 +168,16 @@ pub fn Schedule.accept(edit self, helper: Helper, report: Report) -> Bool {
   // A report says nothing about any other helper.
   claim every other, seat in @seats { other == helper or identical(seat, (old @seats)[other]) }
 
+  // Nothing but the answer to a comparison that was asked for settles a tile.
+  claim every tile, outcome in @ledger.outcomes {
+    (old @ledger).is_settled(tile)
+      or (outcome is :scored(offset)
+        and report == :compared(tile, offset)
+        and old @seats[helper].holdings.awaiting == Step.compare(tile))
+  }
+
+  claim identical(@losses, old @losses)
+
   // The first answer to a comparison becomes that tile's outcome.
   claim if report is :compared(tile, offset)
       and old @seats[helper].holdings.awaiting == Step.compare(tile) {
@@ -194,10 +214,21 @@ fn Seat.accept(edit self, report: Report) -> Bool {
 // Records that the helper's process has ended, and offers its unfinished work to every helper,
 // including its own replacement.
 pub fn Schedule.lose(edit self, helper: Helper, cause: Failure) {
+  require @seats[helper].process is :starting | :ready
+
   // Nothing that the old process loaded is taken to be in the new one.
   claim @seats[helper].holdings.loaded.is_empty()
   claim every other: Helper {
     @is_waiting_for(other) == ((old self).is_waiting_for(other) and other != helper)
+  }
+
+  // A loss counts once, against that helper's own tile, and never gives a tile scores.
+  claim every tile, count in @losses {
+    count <= ((old @losses).get(tile) else 0) + if old @seats[helper].tile == tile { 1 } else { 0 }
+  }
+
+  claim every tile, outcome in @ledger.outcomes {
+    (old @ledger).is_settled(tile) or outcome is :failed(_)
   }
 
   // A helper that ends before it's ready has seen nothing of its tile, which isn't to blame.
@@ -220,6 +251,14 @@ fn Seat.vacate(edit self) {
 }
 
 fn Schedule.retry_or_give_up(edit self, helper: Helper, tile: Tile, cause: Failure) {
+  claim identical(@seats, old @seats) and identical(@losses, old @losses)
+  claim @ledger.is_settled(tile)
+    or @backlog.has(tile)
+    or any other, seat in @seats { other != helper and seat.tile == tile }
+  claim every other, outcome in @ledger.outcomes {
+    (old @ledger).is_settled(other) or outcome == :failed(cause)
+  }
+
   for other, seat in @seats {
     if other != helper and seat.tile == tile { return }  // That helper may still finish it.
   }
