@@ -117,7 +117,8 @@ Proved of the helpers' work:
 - The schedule asks for a load only if the helper has room and lacks that block, and for a
   comparison only if it has both blocks. A block counts as held from the helper's confirmation of
   its load until that of its drop, or the helper's loss. The event loop sends only the steps that
-  the schedule chose. Turning those into bytes, and reading the replies, are only tested.
+  the schedule chose, and reports only the replies that it has read. Turning steps into bytes, and
+  bytes into replies, is only tested.
 - No reply is accepted while part of its request or block is waiting to be queued for the pipe.
   Keeping track of what's waiting is only tested. The last 256 KB may still be in that queue when a
   reply is accepted, but no later request can overtake them.

@@ -31,6 +31,11 @@ pub fn Layout.first_plant(self, block: Block) -> Plant { block * @block_size }
 
 // The last block may be smaller than the others.
 pub fn Layout.size_of(self, block: Block) -> Count {
+  // A block has just the plants whose numbers fall in it.
+  claim every row: Size {
+    (row < result) == (row < @block_size and block * @block_size + row < @plant_count)
+  }
+
   min(@block_size, @plant_count - @first_plant(block))
 }
 

@@ -53,6 +53,9 @@ pub fn run(options: Options, candidates: Plants, take scratch: io.File) -> (Resu
 
   claim never uses Link.queue except [Runner.send]
 
+  // Nothing is confirmed on a helper's behalf.
+  claim never uses Schedule.accept except [Runner.receive]
+
   // A helper has no time limit but the one that's kept by the stopwatch.
   claim never uses Children.set_time_limit except [Runner.end_overdue]
   claim before Children<Helper>.add(_, _, _, limit, _) { limit == forever }
@@ -181,6 +184,16 @@ fn Runner.handle(edit self, take event: children.Event<Helper>) {
 }
 
 fn Runner.receive(edit self, helper: Helper, take arrived: List<u8>) {
+  // The schedule is told only what the reply that was just read says.
+  claim before Schedule.accept(_, reporter, report) {
+    reporter == helper and last Link.next_reply(_, _) returned some(reply) and match report {
+      :loaded(block) => reply == :loaded(block)
+      :dropped(block) => reply == :dropped(block)
+      :ready => reply is :ready
+      :compared(tile, _) => reply is :scores(answered, _) and answered == tile
+    }
+  }
+
   if not @links.has(helper) { return }
   while @links[helper].next_reply(edit arrived) is some(reply) {
     if not @schedule.accept(helper, @report_for(reply)) { fail InvalidReply {} }
