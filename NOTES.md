@@ -9,6 +9,13 @@
   very few calls can look unrelated by chance. `--min-shared` raises that.
 - **Do the helpers exist already?** SPEC.md gives no protocol, so the program has its own helper,
   and can run another that speaks the same protocol.
+- **How far is another helper trusted?** Its word is taken. If it answers `0:1` for plants that share
+  no marker, they get a score of zero, and if it says `loaded` before it has read the end of a block,
+  that counts. The scheduler could recompute a sample of pairs, and `loaded` could carry a checksum.
+- **Should a run stop if no helper ever compares anything?** Here every tile gets its three attempts,
+  so a helper program that always hangs costs three `--timeout`s a tile, which can add up to days.
+- **Will names come from strangers?** They're written exactly, so a spreadsheet runs one such as
+  `=1+1` as a formula. Escaping it would change the name for programs that read the tables.
 
 ## Rules that must always hold
 1. Every pair of plants has exactly one score or one stated failure, whatever the helpers do.
@@ -20,10 +27,11 @@
 7. The two tables appear whole and together, or not at all, and never replace anything.
 
 ## Other rules
-- The input may be `-`, for standard input. It needs its header, and blank lines are skipped.
+- The input may be `-`, for standard input. It needs its header, and empty lines are skipped. A
+  line of only spaces or commas is a mistake.
 - Any mistake in the input stops the run before anything is compared, and names the line.
 - A ploidy is from 1 to 9. Names have to differ, are compared and written exactly as they're given,
-  and can't be blank or span lines.
+  and can't be blank or contain a line feed.
 - Rows follow the input's order. Scores are rounded to six places, with halves going to the even
   digit, and partners with the same rounded score are listed in the input's order.
 - A plant with no scored partner has one row in partners.csv, with `NA` for its rank.

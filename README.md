@@ -36,7 +36,8 @@ markers that were called in both plants. A pair without a score has `NA` and a r
 plant's `unscored_partners` may be less related than those listed.
 
 The exit code is 0 if every pair has a score, 1 if the tables have some pairs without one, and 2 if
-the run failed.
+the run failed. If only the closing summary can't be printed, the tables are there, and it's 101, or
+141 for a closed pipe.
 
 | Option | Default | |
 |-|-|-|
@@ -52,7 +53,8 @@ the run failed.
 A helper needs about max-blocks × block-size × markers / 2 bytes, which is 64 MB for a million
 markers. Scratch files in `$TMPDIR`, or else /var/tmp, take half a byte for each call and 12 bytes
 for each pair. On four cores, 1,000 plants of a million markers took 15 s, with no process over
-65 MB, and 20,000 plants of 2,000 markers took 37 s, with none over 31 MB.
+65 MB, and 20,000 plants of 2,000 markers took 37 s, with none over 31 MB. The partners are
+ranked in memory, so listing all of them is costly: for 4,000 plants it took 28 s and 394 MB.
 
 ## How the work is planned
 A *tile* is all the pairs between two blocks, or within one. A helper with room for c blocks keeps
