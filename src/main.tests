@@ -117,6 +117,23 @@ test "a pair with too few shared markers says so, and isn't ranked" with scenari
   })
 }
 
+const with_failed_sample = """
+  plant,ploidy,calls
+  A,2,001122001122
+  B,2,001122001111
+  C,2,22..........
+  """
+
+test "a failed sample gets no score, and is nobody's partner" with scenarios {
+  in_garden(() => {
+    expect run_command("score - --out out", input: with_failed_sample).exit_code == 1
+    expect rows_of("out/scores.csv")[1..]
+      == ["A,B,0.916667,12,", "A,C,NA,2,too few shared markers", "B,C,NA,2,too few shared markers"]
+    expect rows_of("out/partners.csv")[1..]
+      == ["A,1,B,0.916667,12,1", "B,1,A,0.916667,12,1", "C,NA,,NA,NA,2"]
+  })
+}
+
 test "options far beyond the input's size, or an empty TMPDIR, do no harm" with scenarios {
   in_garden(() => {
     option = each("--helpers", "--block-size", "--max-blocks", "--partners")
