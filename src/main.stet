@@ -24,7 +24,7 @@ type Subcommand =
 data ScoreOptions {
   out: cli.File,                 // a new folder, for scores.csv and partners.csv
   partners: Count = 5,           // how many partners to list for each plant
-  min_shared: MarkerCount = 1,   // the fewest shared markers that give a score
+  min_shared: MarkerCount?,      // the fewest shared markers that give a score
   helpers: Count?,               // how many helpers to run, if not one for each CPU
   max_blocks: BlockLimit = 4,    // how many blocks a helper may hold
   block_size: Count = 32,        // how many plants are in a block
@@ -87,7 +87,8 @@ fn fill_folder(
 
   // The tables follow the user's options, and the partners are those that were ranked.
   claim before tables.write_scores(_, _, min_shared, partner_count, _) {
-    min_shared == options.min_shared and partner_count == options.partners
+    partner_count == options.partners
+      and if options.min_shared is some(given) { min_shared == given }
   }
 
   claim before tables.write_partners(_, shortlists, _) {
@@ -96,7 +97,20 @@ fn fill_folder(
     }
   }
 
+  // Unless the user chose a minimum, a pair gets a score just if it shares enough of the input's
+  // markers. So a failed sample gets none, and plants that share every marker always get one.
+  claim before tables.write_scores(_, _, min_shared, _, _) {
+    if options.min_shared is none {
+      any Plants.read(_, _) returned input_plants {
+        every shared: MarkerCount {
+          (shared >= min_shared) == (4 * shared >= input_plants.marker_count or shared >= 1000)
+        }
+      }
+    }
+  }
+
   candidates = Plants.read(io.reader_or_stdin(input.path()), scratch_file())
+  min_shared = options.min_shared else 1
   team = runner.Options {
     helper_count: min(options.helpers else Process.cpus().size, max(candidates.names.size, 1)),
     max_blocks: options.max_blocks,
@@ -109,7 +123,7 @@ fn fill_folder(
   (found, traffic) = runner.run(team, candidates, scratch_file())
   var totals = tables.Totals { shortlists: [] }
   folder.add_file("scores.csv", add => {
-    totals = tables.write_scores(candidates.names, found, options.min_shared, options.partners, add)
+    totals = tables.write_scores(candidates.names, found, min_shared, options.partners, add)
   })
 
   folder.add_file(

@@ -134,6 +134,58 @@ test "a failed sample gets no score, and is nobody's partner" with scenarios {
   })
 }
 
+// A plant whose first `called` markers have this call, and whose others have none.
+fn partly_called(name: Str, call: Str, called: Int, markers: Int) -> Text {
+  "{name},2,{call.repeat(called)}{".".repeat(markers - called)}\n"
+}
+
+test "a score takes just the minimum, whatever the blocks and helpers" with scenarios {
+  in_garden(() => {
+    (markers, option, minimum) = each(
+      (5, "", 2),
+      (12, "", 3),
+      (13, "", 4),
+      (3996, "", 999),
+      (3997, "", 1000),
+      (4001, "", 1000),
+      (13, "--min-shared 2", 2),
+      (13, "--min-shared 13", 13),
+      (4400, "--min-shared 1001", 1001),
+    )
+
+    shape = each("--helpers 1", "--helpers 3 --block-size 1 --max-blocks 2")
+    input = "plant,ploidy,calls\n"
+      + partly_called("short", "2", minimum - 1, markers)
+      + partly_called("enough", "1", minimum, markers)
+      + partly_called("full", "0", markers, markers)
+    ran = run_command("score - --out out {option} {shape}", input: input)
+    expect ran.exit_code == 1
+    expect rows_of("out/scores.csv")[1..] == [
+      "short,enough,NA,{minimum - 1},too few shared markers",
+      "short,full,NA,{minimum - 1},too few shared markers",
+      "enough,full,0.500000,{minimum},",
+    ]
+
+    expect rows_of("out/partners.csv")[1..] == [
+      "short,NA,,NA,NA,2",
+      "enough,1,full,0.500000,{minimum},1",
+      "full,1,enough,0.500000,{minimum},1",
+    ]
+  })
+}
+
+test "--min-shared 1 scores even a failed sample" with scenarios {
+  in_garden(() => {
+    ran = run_command("score - --out out --helpers 1 --min-shared 1", input: with_failed_sample)
+    expect ran == CommandResult {
+      stdout: "3 pairs scored, 0 without a score\n1 block, 1 load, 21 bytes of plants sent\n",
+    }
+
+    expect rows_of("out/scores.csv")[1..]
+      == ["A,B,0.916667,12,", "A,C,0.000000,2,", "B,C,0.000000,2,"]
+  })
+}
+
 test "options far beyond the input's size, or an empty TMPDIR, do no harm" with scenarios {
   in_garden(() => {
     option = each("--helpers", "--block-size", "--max-blocks", "--partners")

@@ -2,6 +2,7 @@
 """Runs the built program on large inputs, and compares its tables with a plain version's."""
 import csv
 import itertools
+import math
 import os
 import random
 import subprocess
@@ -11,7 +12,7 @@ from fractions import Fraction
 rng = random.Random(1)
 
 
-def make_plants(count, markers, missing_in_256):
+def make_plants(count, markers, missing_in_256, prefix="p"):
     plants = []
     for number in range(count):
         ploidy = rng.choice([2, 3, 4])
@@ -19,26 +20,31 @@ def make_plants(count, markers, missing_in_256):
             ord(".") if byte < missing_in_256 else ord("0") + byte % (ploidy + 1)
             for byte in range(256)
         )
-        plants.append((f"p{number}", ploidy, rng.randbytes(markers).translate(to_call).decode()))
+        calls = rng.randbytes(markers).translate(to_call).decode()
+        plants.append((f"{prefix}{number}", ploidy, calls))
     return plants
 
 
-def plain_row(first, second):
+def plain_row(first, second, min_shared):
     (name_a, ploidy_a, calls_a), (name_b, ploidy_b, calls_b) = first, second
     shared = distance = 0
     for (a, b), count in Counter(zip(calls_a, calls_b)).items():
         if "." not in (a, b):
             shared += count
             distance += count * abs(Fraction(int(a), ploidy_a) - Fraction(int(b), ploidy_b))
-    if shared == 0:
-        return [name_a, name_b, "NA", "0", "too few shared markers"]
+    if shared < min_shared:
+        return [name_a, name_b, "NA", str(shared), "too few shared markers"]
     return [name_a, name_b, f"{float(round(1 - distance / shared, 6)):.6f}", str(shared), ""]
 
 
-def check(folder, plants, recompute_every, options=()):
+def check(folder, plants, recompute_every, options=(), min_shared=None):
     """Checks that each pair has one row, that some rows are right, and all the partners."""
     text = "plant,ploidy,calls\n" + "".join("%s,%d,%s\n" % plant for plant in plants)
     command = [os.environ["PROGRAM"], "score", "-", "--out", folder, *options]
+    if min_shared is None:
+        min_shared = min(math.ceil(Fraction(len(plants[0][2]), 4)), 1000)
+    else:
+        command += ["--min-shared", str(min_shared)]
     ran = subprocess.run(command, input=text.encode(), env={**os.environ, "TMPDIR": os.getcwd()})
 
     scored = {name: [] for name, _, _ in plants}
@@ -50,10 +56,11 @@ def check(folder, plants, recompute_every, options=()):
             name_a, name_b, score, shared, _ = row
             assert (name_a, name_b) == (pair[0][0], pair[1][0]), row
             if number % recompute_every == 0 or score == "NA":
-                assert row == plain_row(*pair), row
+                assert row == plain_row(*pair, min_shared), row
             if score == "NA":
                 expected_code = 1
             else:
+                assert int(shared) >= min_shared, row
                 scored[name_a].append((name_b, score, shared))
                 scored[name_b].append((name_a, score, shared))
     assert ran.returncode == expected_code
@@ -70,6 +77,9 @@ def check(folder, plants, recompute_every, options=()):
         assert list(csv.reader(file))[1:] == expected
 
 
-check("sparse", make_plants(101, 9, 180), 1, ["--block-size", "3", "--helpers", "7"])
+sparse = make_plants(101, 9, 180)
+check("sparse", sparse, 1, ["--block-size", "3", "--helpers", "7"])
+check("sparse-any-shared", sparse, 1, ["--block-size", "3", "--helpers", "7"], min_shared=1)
 check("many-plants", make_plants(1500, 500, 10), 499)
 check("many-markers", make_plants(100, 1_500_001, 10), 499)
+check("failed-samples", make_plants(160, 10_000, 10) + make_plants(4, 10_000, 255, "failed"), 499)
