@@ -5,8 +5,6 @@
   input, whatever their ploidy or fertility.
 - **Which measure of relatedness?** SPEC.md names none. Here it's identity by state, since that
   needs only the two plants and can compare different ploidies. It isn't a kinship coefficient.
-- **How few shared markers are too few?** By default one is enough for a score, so a plant with
-  very few calls can look unrelated by chance. `--min-shared` raises that.
 - **Do the helpers exist already?** SPEC.md gives no protocol, so the program has its own helper,
   and can run another that speaks the same protocol.
 - **How far is another helper trusted?** Its word is taken. If it answers `0:1` for plants that share
@@ -25,6 +23,10 @@
 5. A helper that slows down or dies holds up no pair for good, and changes no score.
 6. A block that a helper holds isn't sent to it again, and reloading stays near the least possible.
 7. The two tables appear whole and together, or not at all, and never replace anything.
+8. A pair that shares fewer markers than the minimum never gets a score, and neither plant is listed
+   as the other's partner. The minimum never changes the score of a pair that reaches it.
+9. The minimum depends only on `--min-shared` and the number of markers, and never on blocks or
+   helpers.
 
 ## Other rules
 - The input may be `-`, for standard input. It needs its header, and empty lines are skipped. A

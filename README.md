@@ -35,6 +35,11 @@ Relatedness is identity by state: 1 minus the mean of |a / ploidy of A − b / p
 markers that were called in both plants. A pair without a score has `NA` and a reason. Any of a
 plant's `unscored_partners` may be less related than those listed.
 
+A failed sample has so few calls that it can look unrelated by chance. So a pair needs a minimum of
+shared markers for a score: a quarter of the input's markers, rounded up, or 1,000 if that's less.
+That's a rule of thumb, and a poor sample just above it still has less certain scores than the rest.
+`--min-shared` replaces it, with a higher or a lower number.
+
 The exit code is 0 if every pair has a score, 1 if the tables have some pairs without one, and 2 if
 the run failed. If only the closing summary can't be printed, the tables are there, and it's 101, or
 141 for a closed pipe.
@@ -42,7 +47,7 @@ the run failed. If only the closing summary can't be printed, the tables are the
 | Option | Default | |
 |-|-|-|
 | `--partners N` | 5 | How many partners to list for each plant |
-| `--min-shared N` | 1 | The fewest shared markers that give a score |
+| `--min-shared N` | a quarter of the markers, up to 1,000 | The fewest shared markers that give a score |
 | `--helpers N` | one for each CPU | How many helpers to run |
 | `--max-blocks N` | 4 | How many blocks a helper may hold |
 | `--block-size N` | 32 | How many plants are in a block |
@@ -97,8 +102,10 @@ Proved of the scores:
 
 Proved of the tables:
 - Every pair gets exactly one row of scores.csv, in the input's order. That row is given its tile's
-  failure, or else the answer that's stored for that pair, judged by `--min-shared`. This supposes
-  that the scratch file doesn't change while it's read.
+  failure, or else the answer that's stored for that pair, which is a score just if the pair shares
+  at least the minimum. This supposes that the scratch file doesn't change while it's read.
+- That minimum is `--min-shared`, or else the default above, whatever the blocks and helpers.
+  Counting the input's markers is only tested.
 - A missing score is still missing after it's encoded for the scratch file and decoded. A pair
   without a score is formatted as `NA`, and isn't ranked.
 - Each plant's partners are chosen from all the other plants, by those same scores. They're the

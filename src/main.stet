@@ -12,6 +12,7 @@ import ./blocks { BlockLimit, Count }
 import ./genotype { MarkerCount }
 import ./helper
 import ./plants { InvalidInput, Plants }
+import ./results
 import ./runner
 import ./schedule
 import ./tables
@@ -22,9 +23,11 @@ type Subcommand =
   | helper(HelperOptions)                        // answer load, drop and compare requests
 
 data ScoreOptions {
-  out: cli.File,                 // a new folder, for scores.csv and partners.csv
-  partners: Count = 5,           // how many partners to list for each plant
-  min_shared: MarkerCount?,      // the fewest shared markers that give a score
+  out: cli.File,        // a new folder, for scores.csv and partners.csv
+  partners: Count = 5,  // how many partners to list for each plant
+  // the fewest shared markers that give a score (by default a quarter
+  // of the input's markers, rounded up, or 1,000 if that's less)
+  min_shared: MarkerCount?,
   helpers: Count?,               // how many helpers to run, if not one for each CPU
   max_blocks: BlockLimit = 4,    // how many blocks a helper may hold
   block_size: Count = 32,        // how many plants are in a block
@@ -110,7 +113,7 @@ fn fill_folder(
   }
 
   candidates = Plants.read(io.reader_or_stdin(input.path()), scratch_file())
-  min_shared = options.min_shared else 1
+  min_shared = options.min_shared else results.default_min_shared(candidates.marker_count)
   team = runner.Options {
     helper_count: min(options.helpers else Process.cpus().size, max(candidates.names.size, 1)),
     max_blocks: options.max_blocks,

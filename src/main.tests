@@ -186,6 +186,13 @@ test "--min-shared 1 scores even a failed sample" with scenarios {
   })
 }
 
+test "the help gives the default minimum" with scenarios {
+  in_garden(() => {
+    help = run_command("score --help").stdout.words().list().join(" ")
+    expect help.contains("a quarter of the input's markers, rounded up, or 1,000 if that's less")
+  })
+}
+
 test "options far beyond the input's size, or an empty TMPDIR, do no harm" with scenarios {
   in_garden(() => {
     option = each("--helpers", "--block-size", "--max-blocks", "--partners")

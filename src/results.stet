@@ -8,6 +8,12 @@ import ./ledger { Failure, Ledger }
 // Only the first case has a score, so no code can read one from the others.
 pub type Verdict = scored(Similarity) | too_few_markers(shared: Int) | failed(Failure)
 
+// A failed sample has so few calls that it can look unrelated by chance.
+pub fn default_min_shared(marker_count: Size) -> MarkerCount {
+  if marker_count == 0 { return 1 }  // An input with no plants has no markers, and no pairs.
+  min(marker_count.ceil_div(4), 1000)
+}
+
 pub fn judge(answer: Similarity?, min_shared: MarkerCount) -> Verdict {
   // A pair's score is the one that its helper gave, and it has one if enough markers were shared.
   claim if result is :scored(similarity) { answer == similarity }
