@@ -239,6 +239,18 @@ fn plantation(plant_count: Int) -> Text {
   "plant,ploidy,calls\n" + List.filled_by(plant_count, n => "p{n},2,{n % 3}1\n").join("")
 }
 
+test "the summary's counts of pairs have commas" with scenarios {
+  in_garden(() => {
+    (option, expected) = each(
+      ("", "1,035 pairs scored, 0 without a score"),
+      ("--min-shared 3", "0 pairs scored, 1,035 without a score"),
+    )
+
+    ran = run_command("score - --out out {option}", input: plantation(46))
+    expect ran.stdout.lines()[0] == expected
+  })
+}
+
 data Usage { loads: Int = 0, most_held: Int = 0 }
 
 // Follows the requests that really went down one helper's pipe.
