@@ -162,7 +162,9 @@ fn run_score(input: cli.FileOrDash, options: ScoreOptions) -> u8 {
     }
   }
 
-  Console.print("{scored.with_noun("pair", "pairs")} scored, {unscored} without a score")
+  Console.print(
+    "{scored.with_noun("pair", "pairs")} scored, {unscored.with_commas()} without a score"
+  )
   loads = traffic.loads.with_noun("load", "loads")
   Console.print(
     "{block_count.with_noun("block", "blocks")}, {loads}, {traffic.bytes.with_commas()} bytes of plants sent"
