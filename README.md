@@ -38,7 +38,8 @@ plant's `unscored_partners` may be less related than those listed.
 A failed sample has so few calls that it can look unrelated by chance. So a pair needs a minimum of
 shared markers for a score: a quarter of the input's markers, rounded up, or 1,000 if that's less.
 That's a rule of thumb, and a poor sample just above it still has less certain scores than the rest.
-`--min-shared` replaces it, with a higher or a lower number.
+`--min-shared` replaces it, with a higher or a lower number. If any pairs have `too few shared
+markers`, the summary's third line counts them, as in `2 pairs below --min-shared 3`.
 
 The exit code is 0 if every pair has a score, 1 if the tables have some pairs without one, and 2 if
 the run failed. If only the closing summary can't be printed, the tables are there, and it's 101, or

@@ -66,7 +66,14 @@ claim before exec.start(command, _) {
   }
 }
 
-data Summary { scored: Int, unscored: Int, block_count: Int, traffic: runner.Traffic }
+data Summary {
+  scored: Int,
+  unscored: Int,
+  below_minimum: Int,
+  min_shared: MarkerCount,
+  block_count: Int,
+  traffic: runner.Traffic,
+}
 
 // The file has no name, so it's gone however the run ends. /tmp is often in memory, which is short.
 fn scratch_file() -> io.File {
@@ -136,6 +143,8 @@ fn fill_folder(
   Summary {
     scored: totals.scored,
     unscored: totals.unscored,
+    below_minimum: totals.below_minimum,
+    min_shared,
     block_count: found.layout.block_count(),
     traffic,
   }
@@ -153,8 +162,21 @@ fn score(input: cli.FileOrDash, options: ScoreOptions) -> Summary {
   summary else panic("a save that succeeds has filled its folder")
 }
 
+fn Summary.print(self) {
+  scored = @scored.with_noun("pair", "pairs")
+  Console.print("{scored} scored, {@unscored.with_commas()} without a score")
+  blocks = @block_count.with_noun("block", "blocks")
+  loads = @traffic.loads.with_noun("load", "loads")
+  Console.print("{blocks}, {loads}, {@traffic.bytes.with_commas()} bytes of plants sent")
+
+  // The minimum has no commas, so that it can be copied to a command line.
+  if @below_minimum > 0 {
+    Console.print("{@below_minimum.with_noun("pair", "pairs")} below --min-shared {@min_shared}")
+  }
+}
+
 fn run_score(input: cli.FileOrDash, options: ScoreOptions) -> u8 {
-  Summary { scored, unscored, block_count, traffic } = score(input, options) catch e {
+  summary = score(input, options) catch e {
     if tasks.is_canceled() { return io.report(2, "parents: interrupted") }
     return match e {
       InvalidInput(invalid) => io.report(2, "parents: line {invalid.line}: {invalid.problem}")
@@ -162,14 +184,8 @@ fn run_score(input: cli.FileOrDash, options: ScoreOptions) -> u8 {
     }
   }
 
-  Console.print(
-    "{scored.with_noun("pair", "pairs")} scored, {unscored.with_commas()} without a score"
-  )
-  loads = traffic.loads.with_noun("load", "loads")
-  Console.print(
-    "{block_count.with_noun("block", "blocks")}, {loads}, {traffic.bytes.with_commas()} bytes of plants sent"
-  )
-  if unscored == 0 { 0 } else { 1 }
+  summary.print()
+  if summary.unscored == 0 { 0 } else { 1 }
 }
 
 // A signal cancels the run, which then ends its helpers and removes its unfinished folder.

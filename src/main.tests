@@ -126,7 +126,14 @@ const with_failed_sample = """
 
 test "a failed sample gets no score, and is nobody's partner" with scenarios {
   in_garden(() => {
-    expect run_command("score - --out out", input: with_failed_sample).exit_code == 1
+    ran = run_command("score - --out out --helpers 1", input: with_failed_sample)
+    expect ran.exit_code == 1
+      and ran.stdout.lines() == [
+        "1 pair scored, 2 without a score",
+        "1 block, 1 load, 21 bytes of plants sent",
+        "2 pairs below --min-shared 3",
+      ]
+
     expect rows_of("out/scores.csv")[1..]
       == ["A,B,0.916667,12,", "A,C,NA,2,too few shared markers", "B,C,NA,2,too few shared markers"]
     expect rows_of("out/partners.csv")[1..]
@@ -160,6 +167,7 @@ test "a score takes just the minimum, whatever the blocks and helpers" with scen
       + partly_called("full", "0", markers, markers)
     ran = run_command("score - --out out {option} {shape}", input: input)
     expect ran.exit_code == 1
+      and ran.stdout.lines()[2..] == ["2 pairs below --min-shared {minimum}"]
     expect rows_of("out/scores.csv")[1..] == [
       "short,enough,NA,{minimum - 1},too few shared markers",
       "short,full,NA,{minimum - 1},too few shared markers",
@@ -171,6 +179,42 @@ test "a score takes just the minimum, whatever the blocks and helpers" with scen
       "enough,1,full,0.500000,{minimum},1",
       "full,1,enough,0.500000,{minimum},1",
     ]
+  })
+}
+
+test "the summary counts the pairs below the minimum that was used" with scenarios {
+  in_garden(() => {
+    (rows, option, summary) = each(
+      (
+        "A,2,0120120120120\nB,4,0244.........\nC,3,..........303\n",
+        "",
+        "1 pair scored, 2 without a score\n1 block, 1 load, 24 bytes of plants sent\n"
+          + "2 pairs below --min-shared 4\n",
+      ),
+      (
+        "A,2,{"01".repeat(2200)}\n"
+          + partly_called("B", "2", 1000, 4400)
+          + partly_called("C", "1", 999, 4400),
+        "",
+        "1 pair scored, 2 without a score\n1 block, 1 load, 6,603 bytes of plants sent\n"
+          + "2 pairs below --min-shared 1000\n",
+      ),
+      (
+        "A,2,001122001122\nB,2,001122001111\n",
+        "--min-shared 13",
+        "0 pairs scored, 1 without a score\n1 block, 1 load, 14 bytes of plants sent\n"
+          + "1 pair below --min-shared 13\n",
+      ),
+      (
+        "Calcutta 4,2,0012\nPisang Lilin,2,221.\nMbwazirume,3,...3\n",
+        "",
+        "2 pairs scored, 1 without a score\n1 block, 1 load, 9 bytes of plants sent\n"
+          + "1 pair below --min-shared 1\n",
+      ),
+    )
+
+    ran = run_command("score - --out out --helpers 1 {option}", input: "plant,ploidy,calls\n{rows}")
+    expect ran == CommandResult { exit_code: 1, stdout: summary }
   })
 }
 
@@ -248,6 +292,7 @@ test "the summary's counts of pairs have commas" with scenarios {
 
     ran = run_command("score - --out out {option}", input: plantation(46))
     expect ran.stdout.lines()[0] == expected
+    expect ran.stdout.ends_with("\n1,035 pairs below --min-shared 3\n") == (option != "")
   })
 }
 
@@ -352,7 +397,7 @@ test "if every helper goes wrong, each pair says how" with scenarios {
     mishap = each(Mishap.all)
     Exec.register("faulty", script_after_load(mishap.step))
     ran = run_command("score plants.csv --out out --helper-program faulty --timeout 20s")
-    expect ran.exit_code == 1 and ran.stderr.lines().size == 3
+    expect ran.exit_code == 1 and ran.stderr.lines().size == 3 and ran.stdout.lines().size == 2
     expect rows_of("out/scores.csv").count(row => row.ends_with(",NA,NA,{mishap.failure}")) == 6
     expect rows_of("out/partners.csv").count(row => row.ends_with(",NA,,NA,NA,3")) == 4
   })
@@ -560,6 +605,20 @@ test "three kills on one tile fail that tile, and no other" with scenarios {
     expect ran.stdout.starts_with("5 pairs scored, 1 without a score\n")
     expect rows_of("out/scores.csv")[1] == "Calcutta 4,Pisang Lilin,NA,NA,helper died"
     expect_only_unanswered_tiles_failed(ran)
+  })
+}
+
+test "pairs that were lost with a helper aren't counted as below the minimum" with scenarios {
+  in_garden(() => {
+    command = "score plants.csv --out out --helpers 2 --block-size 2 --max-blocks 3 --min-shared 4"
+    ran = simulate(
+      only: [:process_crash],
+      replay: "crash(Stdin.read_into, 1), crash(Stdin.read_into, 2), crash(Stdin.read_into, 3)",
+      () => run_command(command),
+    )
+
+    expect ran.stdout.starts_with("2 pairs scored, 4 without a score\n")
+    expect ran.stdout.ends_with("\n3 pairs below --min-shared 4\n")
   })
 }
 

@@ -11,7 +11,12 @@ import ./results { Results, Verdict }
 // A spreadsheet would read an empty cell as zero.
 const missing = "NA"
 
-pub data Totals { scored: Int = 0, unscored: Int = 0, shortlists: List<Shortlist> }
+pub data Totals {
+  scored: Int = 0,
+  unscored: Int = 0,
+  below_minimum: Int = 0,  // These are among the unscored.
+  shortlists: List<Shortlist>,
+}
 
 // Whether each shortlist was offered only its own pairs' verdicts.
 spec fn Totals.has_own_verdicts(self, found: Results, min_shared: MarkerCount) -> Bool {
@@ -112,6 +117,7 @@ pub fn write_scores<E>(
         totals.shortlists[first].offer(second, verdict)
         totals.shortlists[second].offer(first, verdict)
         if verdict is :scored(_) { totals.scored += 1 } else { totals.unscored += 1 }
+        if verdict is :too_few_markers(_) { totals.below_minimum += 1 }
       }
     }
   }
