@@ -267,6 +267,15 @@ test "bad input writes nothing, and earlier results are never replaced" with sce
   })
 }
 
+test "a line of only spaces or tabs is skipped" with scenarios {
+  in_garden(() => {
+    input = " \nplant,ploidy,calls\nA,2,012\n \t \r\nB,2,210\n\t\n"
+    expect run_command("score - --out out --helpers 1", input: input) == CommandResult {
+      stdout: "1 pair scored, 0 without a score\n1 block, 1 load, 6 bytes of plants sent\n",
+    }
+  })
+}
+
 test "not even an empty folder or a file is replaced" with scenarios {
   in_garden(() => {
     main_host().run_function(() => io.make_folders("empty") catch e { panic("{e}") })
