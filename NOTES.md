@@ -29,8 +29,9 @@
    helpers.
 
 ## Other rules
-- The input may be `-`, for standard input. It needs its header, and empty lines are skipped. A
-  line of only spaces or commas is a mistake.
+- The input may be `-`, for standard input. It needs its header. A line that's empty, or has only
+  spaces or tabs, is skipped, even before the header, and still counts in line numbers. A line of
+  commas is a mistake.
 - Any mistake in the input stops the run before anything is compared, and names the line.
 - A ploidy is from 1 to 9. Names have to differ, are compared and written exactly as they're given,
   and can't be blank or contain a line feed.

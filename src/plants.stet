@@ -37,7 +37,9 @@ pub fn Plants.read(take input: io.Reader, take records: io.File) -> Plants {
 // Moves `rows` to the next row that isn't blank. Returns false at the end of the input.
 fn next_row(edit input: io.Reader, edit rows: csv.LineReader) -> Bool {
   while input.read_line() is some(line) {
-    var found = rows.add_line(line)
+    // The reader is given a blank line as an empty one, which it skips but still counts.
+    is_blank = line.all(byte => byte is ' ' | '\t')
+    var found = rows.add_line(if is_blank { line[..0] } else { line[..] })
 
     // A row ends with its line, so that a stray quote can't draw the whole file into memory.
     if found is :need_input { found = rows.end() }
