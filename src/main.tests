@@ -276,6 +276,16 @@ test "a line of only spaces or tabs is skipped" with scenarios {
   })
 }
 
+test "a name with a carriage return is refused, and nothing is written" with scenarios {
+  in_garden(() => {
+    input = "plant,ploidy,calls\nA,2,012\n  \n\"Pisang\rLilin\",2,210\n"
+    expect run_command("score - --out out", input: input)
+      == CommandResult { exit_code: 2, stderr: "parents: line 4: a name can't span lines\n" }
+
+    expect read_file("out/scores.csv") is none and read_file("out/partners.csv") is none
+  })
+}
+
 test "not even an empty folder or a file is replaced" with scenarios {
   in_garden(() => {
     main_host().run_function(() => io.make_folders("empty") catch e { panic("{e}") })
