@@ -11,6 +11,10 @@ pub type Plants {
   pub readonly record_bytes: Size = 0,
   pub readonly records: io.File,
 }
+  // No name spans lines, which would split its rows in the tables.
+  claim every name in @names {
+    every byte in name.bytes { byte != '\r' and byte != '\n' }
+  }
 
 pub data InvalidInput { line: Int, problem: LogLine }
 
