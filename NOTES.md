@@ -34,7 +34,7 @@
   commas is a mistake.
 - Any mistake in the input stops the run before anything is compared, and names the line.
 - A ploidy is from 1 to 9. Names have to differ, are compared and written exactly as they're given,
-  and can't be blank or contain a line feed.
+  and can't be blank or span lines: a line feed or a carriage return is refused, even in quotes.
 - Rows follow the input's order. Scores are rounded to six places, with halves going to the even
   digit, and partners with the same rounded score are listed in the input's order.
 - A plant with no scored partner has one row in partners.csv, with `NA` for its rank.

@@ -62,6 +62,10 @@ fn Plants.add(edit self, row: [Text], line: Int) {
     else fail InvalidInput { line, problem: "expected a name, a ploidy and the calls" }
 
   if name.is_blank() { fail InvalidInput { line, problem: "the plant has no name" } }
+  if name.has('\r') or name.has('\n') {
+    fail InvalidInput { line, problem: "a name can't span lines" }
+  }
+
   ploidy = parse_ploidy(ploidy_text)
     else fail InvalidInput { line, problem: "expected a ploidy from 1 to 9" }
   if calls.is_empty() {

@@ -27,6 +27,8 @@ test "a mistake is reported with its line" {
     (" ,\t", "expected a name, a ploidy and the calls"),
     (",,", "the plant has no name"),
     (" ,2,01", "the plant has no name"),
+    ("\"\rb\",2,01", "a name can't span lines"),
+    ("\"b\r\",2,01", "a name can't span lines"),
     ("b,0,00", "expected a ploidy from 1 to 9"),
     ("b,258,00", "expected a ploidy from 1 to 9"),
     ("b,2,", "the plant has no calls"),
