@@ -1,19 +1,7 @@
 # Notes
 
 ## Open questions
-- **Which pairs are eligible?** SPEC.md doesn't say. Here it's every two different plants in the
-  input, whatever their ploidy or fertility.
-- **Which measure of relatedness?** SPEC.md names none. Here it's identity by state, since that
-  needs only the two plants and can compare different ploidies. It isn't a kinship coefficient.
-- **Do the helpers exist already?** SPEC.md gives no protocol, so the program has its own helper,
-  and can run another that speaks the same protocol.
-- **How far is another helper trusted?** Its word is taken. If it answers `0:1` for plants that share
-  no marker, they get a score of zero, and if it says `loaded` before it has read the end of a block,
-  that counts. The scheduler could recompute a sample of pairs, and `loaded` could carry a checksum.
-- **Should a run stop if no helper ever compares anything?** Here every tile gets its three attempts,
-  so a helper program that always hangs costs three `--timeout`s a tile, which can add up to days.
-- **Will names come from strangers?** They're written exactly, so a spreadsheet runs one such as
-  `=1+1` as a formula. Escaping it would change the name for programs that read the tables.
+None.
 
 ## Rules that must always hold
 1. Every pair of plants has exactly one score or one stated failure, whatever the helpers do.
@@ -29,6 +17,7 @@
    helpers.
 
 ## Other rules
+- Every two different plants in the input are an eligible pair, whatever their ploidy or fertility.
 - The input may be `-`, for standard input. It needs its header. A line that's empty, or has only
   spaces or tabs, is skipped, even before the header, and still counts in line numbers. A line of
   commas is a mistake.

@@ -32,8 +32,9 @@ the alternate allele, or a dot for no call. The run makes a new folder with two 
     Mbwazirume,1,Calcutta 4,1.000000,1,1
 
 Relatedness is identity by state: 1 minus the mean of |a / ploidy of A − b / ploidy of B| over the
-markers that were called in both plants. A pair without a score has `NA` and a reason. Any of a
-plant's `unscored_partners` may be less related than those listed.
+markers that were called in both plants. It isn't a kinship coefficient. A pair without a score has
+`NA` and a reason. Any of a plant's `unscored_partners` may be less related than those listed. Names
+are written exactly as they're given, so a spreadsheet may take one such as `=1+1` for a formula.
 
 A failed sample has so few calls that it can look unrelated by chance. So a pair needs a minimum of
 shared markers for a score: a quarter of the input's markers, rounded up, or 1,000 if that's less.
@@ -89,6 +90,14 @@ bits. 15 means no call, and also pads the last byte. A pair's word is `MILLIONTH
 or `-` if no markers are shared. Pairs are ordered by A's plant and then B's. If A is B, each plant
 is paired only with later ones.
 
+Whoever chooses a helper answers for it. Its word is taken, with no recomputing and no checksum, so
+if it answers `0:1` for plants that share no marker, or says `loaded` early, it's believed.
+
+A run doesn't stop early when helpers keep hanging, since later tiles may still get scores. A helper
+that always hangs after `ready` costs three `--timeout`s for each tile. With the defaults, 1,000
+plants make 528 tiles, which can take up to 11 days and give no score. So try a new helper on a
+small input first, with a short `--timeout` such as `5s`.
+
 ## What's proved, and what's tested
 The proofs cover the stages that a score goes through, in runs that don't panic. The pipes and files
 between the stages are only tested.
@@ -113,6 +122,7 @@ Proved of the tables:
   lowest, in order, with ties in the input's order. There are `--partners` of them unless fewer have
   a score, none that's left out is lower, and `unscored_partners` counts the pairs without one. Each
   gets one row of partners.csv, with its rank.
+- No plant's name has a line feed or a carriage return in it.
 - These proofs stop at the values that a row is made from. Its text is only tested, apart from `NA`.
 
 Proved of the helpers' work:
