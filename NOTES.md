@@ -1,33 +1,48 @@
 # Notes
 
 ## Open questions
-None.
+- If the input has just one plant and neither `--roles` nor `--ploidies` is given, should that plant
+  be sent to a helper? It's in no pair, which says no, but a run without those options is to stay as
+  it was, which says yes. For now it's sent, and the summary says `1 block, 1 load`.
 
 ## Rules that must always hold
-1. Every pair of plants has exactly one score or one stated failure, whatever the helpers do.
+1. Every eligible pair has exactly one score or one stated failure, whatever the helpers do, and no
+   other pair appears in either table.
 2. A missing score is never read as zero, and never makes a plant a least related partner.
 3. No helper is asked to hold more blocks than its limit.
 4. A comparison is requested only after that helper has confirmed that both blocks are loaded.
 5. A helper that slows down or dies holds up no pair for good, and changes no score.
-6. A block that a helper holds isn't sent to it again, and reloading stays near the least possible.
+6. A block that a helper holds isn't sent to it again, and reloading stays near the least that the
+   eligible pairs need, however the input is sorted.
 7. The two tables appear whole and together, or not at all, and never replace anything.
 8. A pair that shares fewer markers than the minimum never gets a score, and neither plant is listed
    as the other's partner. The minimum never changes the score of a pair that reaches it.
 9. The minimum depends only on `--min-shared` and the number of markers, and never on blocks or
    helpers.
+10. A pair's score is the same as in a run on all pairs.
+11. With `--roles` or `--ploidies`, a plant that's in no eligible pair is never sent to a helper, the
+    others fill as few blocks as possible, and a tile with no eligible pair is never compared.
+12. A pair that isn't eligible is no failure, even if a helper is lost. It never counts as unscored
+    or below the minimum, and never changes the exit code.
 
 ## Other rules
-- Every two different plants in the input are an eligible pair, whatever their ploidy or fertility.
+- Two different plants are an eligible pair if one can be the seed parent and the other the pollen
+  parent, with their ploidies allowed that way round. A pair that works both ways is one pair.
 - The input may be `-`, for standard input. It needs its header. A line that's empty, or has only
   spaces or tabs, is skipped, even before the header, and still counts in line numbers. A line of
   commas is a mistake.
-- Any mistake in the input stops the run before anything is compared, and names the line.
+- The roles' file is read in the same way, and may be `-` unless the input is too. A role is written
+  exactly, in lower case. A name that's repeated, or isn't exactly a plant's, is a mistake.
+- Any mistake in the input or the roles stops the run before anything is compared, and names the
+  line, and for the roles the file too. The lines of plants that aren't used are still checked.
+- `--ploidies` has at least one cross, and no spaces or empty items. Its `x` is in lower case.
 - A ploidy is from 1 to 9. Names have to differ, are compared and written exactly as they're given,
   and can't be blank or span lines: a line feed or a carriage return is refused, even in quotes.
 - Rows follow the input's order. Scores are rounded to six places, with halves going to the even
   digit, and partners with the same rounded score are listed in the input's order.
-- A plant with no scored partner has one row in partners.csv, with `NA` for its rank.
-- A failed tile fails all of its pairs, with the way that its last helper was lost.
+- A plant with no scored partner has one row in partners.csv, with `NA` for its rank, unless its role
+  is `none`.
+- A failed tile fails all of its eligible pairs, with the way that its last helper was lost.
 - A helper that fails to start three times in a row isn't started again. If that leaves none, the
   tables are still written, and the remaining pairs say so.
 - `--patience` and `--timeout` are checked at least ten times a second. If the run is suspended, as
