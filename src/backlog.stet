@@ -10,15 +10,13 @@ pub type Backlog { helper_count: Count, band_size: Size, routes: List<Route> }
 
 pub spec fn Backlog.has(self, tile: Tile) -> Bool { routes.covers(@routes, tile) }
 
-pub fn Backlog.new(block_count: Size, helper_count: Count, limit: BlockLimit) -> Backlog {
-  claim every tile: Tile {
-    if tile.high < block_count { result.has(tile) }
-  }
+pub fn Backlog.new(tiles: [Tile], helper_count: Count, limit: BlockLimit) -> Backlog {
+  claim every tile in tiles { result.has(tile) }
 
   Backlog {
     helper_count,
-    band_size: min(limit - 1, block_count),
-    routes: List.filled(helper_count, List<Tile>()) + routes.plan(block_count, limit),
+    band_size: routes.band_size(tiles, limit),
+    routes: List.filled(helper_count, List<Tile>()) + routes.plan(tiles, limit),
   }
 }
 

@@ -13,6 +13,19 @@ pub data Tile { low: Block, high: Block } where low <= high
 
 pub fn Tile.needs(self, block: Block) -> Bool { block == @low or block == @high }
 
+pub fn all_tiles(block_count: Size) -> List<Tile> {
+  claim every tile: Tile {
+    if tile.high < block_count { result.has(tile) }
+  }
+
+  var tiles = List<Tile>()
+  for low in 0..block_count {
+    for high in low..block_count { tiles.push(Tile { low, high }) }
+  }
+
+  tiles
+}
+
 // How many pairs come before those of this row, which is a plant of the tile's low block.
 pub spec fn Tile.pairs_before(self, row: Int, column_count: Int) -> Int {
   row * column_count - if @low == @high { row * (row + 1) / 2 } else { 0 }

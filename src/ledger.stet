@@ -22,10 +22,8 @@ pub fn Ledger.new() -> Ledger { Ledger { outcomes: Map() } }
 
 pub fn Ledger.is_settled(self, tile: Tile) -> Bool { @outcomes.has(tile) }
 
-pub spec fn Ledger.is_complete(self, block_count: Int) -> Bool {
-  every tile: Tile {
-    if tile.high < block_count { @outcomes.has(tile) }
-  }
+pub spec fn Ledger.is_complete(self, tiles: [Tile]) -> Bool {
+  every tile in tiles { @outcomes.has(tile) }
 }
 
 // Gives the tile this outcome, unless it has one already.

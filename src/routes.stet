@@ -12,55 +12,29 @@ pub spec fn covers(routes: [Route], tile: Tile) -> Bool {
   any route in routes { route.has(tile) }
 }
 
-// Returns a route for each band. The longest is last, as it should be started first.
-pub fn plan(block_count: Size, limit: BlockLimit) -> List<Route> {
-  claim every tile: Tile {
-    if tile.high < block_count { covers(result, tile) }
-  }
+// Returns a route for each band that has any of these tiles. The first band's is last, as it tends
+// to be the longest, and so should be started first.
+pub fn plan(tiles: [Tile], limit: BlockLimit) -> List<Route> {
+  claim every tile in tiles { covers(result, tile) }
 
-  var routes = List<Route>(), first = 0
-  while first < block_count {
-    invariant every tile: Tile {
-      if tile.low < first and tile.high < block_count { covers(routes, tile) }
-    }
-
-    end = min(first + limit - 1, block_count)
-    routes.push(band_route(first, end, block_count))
-    first = end
-  }
-
-  routes.reverse()
-  routes
+  width = limit - 1
+  ordered = tiles.sorted_by(tile => sort_key(tile, width))
+  ordered.chunks_by(tile => tile.low / width).map(route => copy route)
 }
 
 // A route begins with the tiles inside its band. It then goes from the last block back toward the
-// band, so that it ends on a block that the next band needs.
-fn band_route(first: Block, end: Block, block_count: Size) -> Route {
-  claim every tile: Tile {
-    if first <= tile.low < end and tile.high < block_count { result.has(tile) }
-  }
-
-  var route = List<Tile>()
-  for high in end..block_count { add_column(edit route, first, end, high) }
-
-  for high in reverse first..end {
-    invariant every tile: Tile {
-      if first <= tile.low < end and high <= tile.high < block_count { route.has(tile) }
-    }
-
-    add_column(edit route, first, high + 1, high)
-  }
-
-  route
+// band, so that it ends on a block that the next band needs. The highest key is compared first.
+fn sort_key(tile: Tile, width: Int) -> (Int, Bool, Int, Int) {
+  band = tile.low / width
+  is_inside = tile.high / width == band
+  (-band, is_inside, if is_inside { -tile.high } else { tile.high }, -tile.low)
 }
 
-// Adds the tiles that pair `high` with each block from `first` up to `end`.
-fn add_column(edit route: Route, first: Block, end: Block, high: Block) {
-  claim every tile: Tile {
-    if (old route).has(tile) or (first <= tile.low < end and tile.high == high) { route.has(tile) }
-  }
-
-  for low in reverse first..end { route.push(Tile { low, high }) }
+// Returns the most blocks that a route keeps in place for any one that passes them.
+pub fn band_size(tiles: [Tile], limit: BlockLimit) -> Size {
+  var heights = Map<Block, Int>()
+  for tile in tiles { heights.increment(tile.high) }
+  min(limit - 1, heights.values().max() else 0)
 }
 
 // Returns the block that the route needs last, or never. This is Belady's rule, which leads to the
@@ -84,9 +58,16 @@ pub fn is_worth_splitting(route: Route, band_size: Size) -> Bool { route.size / 
 
 test "every tile is in exactly one route" {
   block_count = each(0..12)
-  tiles = plan(block_count, each(2..6)).flat_map(route => route)
+  tiles = plan(blocks.all_tiles(block_count), each(2..6)).flat_map(route => route)
   expect tiles.all(tile => tile.high < block_count)
   expect tiles.size == block_count * (block_count + 1) / 2 and Set.of(tiles).size == tiles.size
+}
+
+test "only the given tiles are planned, and a band with none has no route" {
+  tiles = [(0, 1), (0, 7), (1, 7), (1, 5), (4, 6)].map(((low, high)) => Tile { low, high })
+  expect plan(tiles, 3).map(route => route.reversed().map(tile => (tile.low, tile.high)))
+    == [[(4, 6)], [(0, 1), (0, 7), (1, 7), (1, 5)]]
+  expect band_size(tiles, 2) == 1 and band_size(tiles, 100) == 2
 }
 
 test "the block to drop is the one that's needed last, or never" {

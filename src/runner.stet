@@ -44,7 +44,9 @@ unique type Runner {
 
 // Has helpers compare every pair, until each has an answer or has been given up.
 pub fn run(options: Options, candidates: Plants, take scratch: io.File) -> (Results, Traffic) {
-  claim if succeeds { result.0.ledger.is_complete(result.0.layout.block_count()) }
+  claim if succeeds {
+    result.0.ledger.is_complete(blocks.all_tiles(result.0.layout.block_count()))
+  }
 
   // A helper is sent only what the schedule has just chosen for it.
   claim before Runner.send(_, helper, step) {
@@ -67,7 +69,11 @@ pub fn run(options: Options, candidates: Plants, take scratch: io.File) -> (Resu
     plants: candidates,
     layout,
     scores: ScoreFile { file: scratch },
-    schedule: Schedule.new(layout.block_count(), options.helper_count, options.max_blocks),
+    schedule: Schedule.new(
+      blocks.all_tiles(layout.block_count()),
+      options.helper_count,
+      options.max_blocks,
+    ),
     processes: Children<Helper>.new(link.piece_bytes),
   }
 

@@ -32,17 +32,15 @@ fn Seat.can_take_action(self) -> Bool {
 const max_attempts = 3
 
 pub type Schedule {
-  pub readonly block_count: Size,
+  pub readonly tiles: ProofOnly<List<Tile>>,
   pub readonly ledger: Ledger,
   backlog: Backlog,
   seats: List<Seat>,
   losses: Map<Tile, Int> = Map(),  // How many helpers were lost while they worked on each tile.
 }
   // No tile is ever lost: it's settled, or waiting, or in some helper's hands.
-  claim every tile: Tile {
-    if tile.high < @block_count {
-      @ledger.is_settled(tile) or @backlog.has(tile) or any seat in @seats { seat.tile == tile }
-    }
+  claim every tile in @tiles {
+    @ledger.is_settled(tile) or @backlog.has(tile) or any seat in @seats { seat.tile == tile }
   }
 
   // A tile fails only after it has cost three helpers, or when no helper is left to try it.
@@ -67,8 +65,8 @@ pub spec fn Schedule.is_waiting_for(self, helper: Helper) -> Bool {
   helper < @seats.size and @seats[helper].owes_answer()
 }
 
-pub fn Schedule.new(block_count: Size, helper_count: Count, limit: BlockLimit) -> Schedule {
-  claim result.block_count == block_count
+pub fn Schedule.new(tiles: List<Tile>, helper_count: Count, limit: BlockLimit) -> Schedule {
+  claim result.tiles == tiles
   claim result.ledger.outcomes.is_empty() and result.losses.is_empty()
   claim every helper: Helper { not result.is_waiting_for(helper) }
   claim every seat in result.seats {
@@ -76,15 +74,15 @@ pub fn Schedule.new(block_count: Size, helper_count: Count, limit: BlockLimit) -
   }
 
   Schedule {
-    block_count,
+    tiles: proof_only(tiles),
     ledger: Ledger.new(),
-    backlog: Backlog.new(block_count, helper_count, limit),
+    backlog: Backlog.new(tiles, helper_count, limit),
     seats: List.filled(helper_count, Seat { holdings: Holdings.new(limit) }),
   }
 }
 
 pub fn Schedule.is_finished(self) -> Bool {
-  claim if result { @ledger.is_complete(@block_count) }
+  claim if result { @ledger.is_complete(@tiles) }
 
   @backlog.is_empty() and @seats.all(seat => @unsettled_tile(seat) is none)
 }

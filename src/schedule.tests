@@ -8,7 +8,7 @@ type FakeHelper {
 
 type Team {
   schedule: Schedule,
-  block_count: Size,
+  tiles: Set<Tile>,
   limit: BlockLimit,
   helpers: List<FakeHelper>,
   loads: Int = 0,
@@ -16,8 +16,12 @@ type Team {
 }
 
 fn Team.new(block_count: Size, helper_count: Count, limit: BlockLimit) -> Team {
-  schedule = Schedule.new(block_count, helper_count, limit)
-  Team { schedule, block_count, limit, helpers: List.filled(helper_count, FakeHelper {}) }
+  Team.for_tiles(blocks.all_tiles(block_count), helper_count, limit)
+}
+
+fn Team.for_tiles(tiles: List<Tile>, helper_count: Count, limit: BlockLimit) -> Team {
+  schedule = Schedule.new(tiles, helper_count, limit)
+  Team { schedule, tiles: Set.of(tiles), limit, helpers: List.filled(helper_count, FakeHelper {}) }
 }
 
 fn Team.dispatch(edit self) {
@@ -88,9 +92,9 @@ fn Team.finish_with(edit self, act: fn(edit Team, Helper)) {
     }
   }
 
-  expect @schedule.ledger.outcomes.size == @block_count * (@block_count + 1) / 2
+  expect @schedule.ledger.outcomes.size == @tiles.size
   for tile, outcome in @schedule.ledger.outcomes {
-    expect tile.high < @block_count
+    expect @tiles.has(tile)
 
     // The first answer is the one that counts, and no answer is lost to a failure.
     match outcome {
@@ -134,6 +138,30 @@ test "equally quick helpers share the work evenly, whatever their limit" {
   })
 
   expect answered.all(count => count * helper_count <= answered.sum() * 3 / 2)
+}
+
+// The tiles of one block with each of the others.
+fn star(block_count: Size) -> List<Tile> {
+  List.filled_by(block_count, high => Tile { low: 0, high })
+}
+
+test "one block that meets all the others has each loaded once" {
+  var team = Team.for_tiles(star(64), 1, each(2, 4, 100))
+  team.finish()
+  expect team.loads == 64 and team.answers.size == 64
+}
+
+test "helpers share one block's tiles evenly, whatever their limit" {
+  helper_count = each(2..5)
+  var team = Team.for_tiles(star(64), helper_count, each(2, 4, 100))
+  var answered = List.filled(helper_count, 0)
+  team.finish_with((edit playing, helper) => {
+    playing.answer(helper)
+    answered[helper] += 1
+  })
+
+  expect answered.all(count => count * helper_count <= answered.sum() * 3 / 2)
+  expect team.loads == 63 + helper_count
 }
 
 test "an answer that wasn't asked for is refused, and settles nothing" {
@@ -217,8 +245,16 @@ test "whatever the helpers do, and in any order, each tile gets one outcome" (
   extra_room: Few,
   events: List<Event>,
   repeats: Few,
+  left_out: List<(Few, Few)>,
 ) {
-  var team = Team.new(2 + extra_blocks, 4, 2 + extra_room)
+  all = blocks.all_tiles(2 + extra_blocks)
+  tiles = if each(true, false) {
+    all
+  } else {
+    all.filter(tile => not left_out.any(((low, high)) => tile.low == low and tile.high == high))
+  }
+
+  var team = Team.for_tiles(tiles, 4, 2 + extra_room)
   for _ in 0..=4 * repeats {
     for event in events {
       team.dispatch()
