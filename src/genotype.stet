@@ -4,6 +4,8 @@ part proofs/genotype
 // How many sets of chromosomes a plant has. A call is one digit, so 9 is the most there can be.
 pub type Ploidy = u8 where 1 <= it <= 9
 
+pub fn parse_ploidy(text: Str) -> Ploidy? { Ploidy.of(try text.parse_digits(10)) }
+
 // Relatedness in millionths, from 0 for opposite at every marker to a million for alike at all.
 pub type Score = Int where 0 <= it <= max_score
 pub const max_score = 1_000_000

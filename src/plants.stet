@@ -1,5 +1,5 @@
-// The candidate parents. Only their names stay in memory: the input is read once, a plant at a
-// time, into a scratch file of equal-sized records, so a block is one range of that file.
+// The candidate parents. Only their names and ploidies stay in memory: the input is read once, a
+// plant at a time, into a scratch file of equal-sized records.
 import csv
 import io
 import system
@@ -7,6 +7,7 @@ import ./genotype { Genotype, Ploidy }
 
 pub type Plants {
   pub readonly names: List<Text> = [],
+  pub readonly ploidies: List<Ploidy> = [],
   pub readonly marker_count: Size = 0,
   pub readonly record_bytes: Size = 0,
   pub readonly records: io.File,
@@ -66,7 +67,7 @@ fn Plants.add(edit self, row: [Text], line: Int) {
     fail InvalidInput { line, problem: "a name can't span lines" }
   }
 
-  ploidy = parse_ploidy(ploidy_text)
+  ploidy = genotype.parse_ploidy(ploidy_text)
     else fail InvalidInput { line, problem: "expected a ploidy from 1 to 9" }
   if calls.is_empty() {
     fail InvalidInput { line, problem: "the plant has no calls" }
@@ -83,8 +84,7 @@ fn Plants.add(edit self, row: [Text], line: Int) {
   record = plant.encode()
   @records.add(record)
   @names.push(name)
+  @ploidies.push(ploidy)
   @marker_count = calls.size
   @record_bytes = record.size
 }
-
-fn parse_ploidy(text: Str) -> Ploidy? { Ploidy.of(try text.parse_digits(10)) }

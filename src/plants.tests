@@ -11,7 +11,7 @@ test "plants are packed in order, from CSV as a spreadsheet or R writes it" {
   plants = read_text(
     "\u{feff}\"plant\",ploidy,calls\r\n\"Pisang, Lilin\",2,012\r\n\r\nMbwazirume,3,\"3.0\""
   )
-  expect plants.names == ["Pisang, Lilin", "Mbwazirume"]
+  expect plants.names == ["Pisang, Lilin", "Mbwazirume"] and plants.ploidies == [2, 3]
   expect plants.marker_count == 3 and plants.record_bytes == 3
   expect plants.records.read_all() == [2, 0x10, 0xf2, 3, 0xf3, 0xf0]
 }
