@@ -1,7 +1,10 @@
 // How plants are grouped into blocks, and pairs of plants into tiles.
 
-// Plants are numbered from 0 in the order of the input, and so are blocks.
+// Plants are numbered from 0 in the order of the input.
 pub type Plant = Size
+
+// A plant that's compared is given a place, and each block is a run of places. Both count from 0.
+pub type Place = Size
 pub type Block = Size
 pub type Count = Int where it >= 1
 
@@ -36,20 +39,21 @@ pub spec fn Tile.position(self, row: Int, column: Int, column_count: Int) -> Int
   @pairs_before(row, column_count) + if @low == @high { column - row - 1 } else { column }
 }
 
+// `plant_count` counts only the plants that have places.
 pub data Layout { plant_count: Size, block_size: Count }
 
 pub fn Layout.block_count(self) -> Size { @plant_count.ceil_div(@block_size) }
 
-pub fn Layout.first_plant(self, block: Block) -> Plant { block * @block_size }
+pub fn Layout.first_place(self, block: Block) -> Place { block * @block_size }
 
 // The last block may be smaller than the others.
 pub fn Layout.size_of(self, block: Block) -> Count {
-  // A block has just the plants whose numbers fall in it.
+  // A block has just the plants whose places fall in it.
   claim every row: Size {
     (row < result) == (row < @block_size and block * @block_size + row < @plant_count)
   }
 
-  min(@block_size, @plant_count - @first_plant(block))
+  min(@block_size, @plant_count - @first_place(block))
 }
 
 pub fn Layout.pair_count(self, tile: Tile) -> Int {
@@ -59,25 +63,25 @@ pub fn Layout.pair_count(self, tile: Tile) -> Int {
   if tile.low == tile.high { rows * (rows - 1) / 2 } else { rows * @size_of(tile.high) }
 }
 
-pub fn Layout.tile_of(self, first: Plant, second: Plant) -> Tile {
+pub fn Layout.tile_of(self, first: Place, second: Place) -> Tile {
   require first < second < @plant_count
 
   // No pair falls outside the tiles that are scheduled.
   claim result.high < @block_count()
 
   // Each plant is among those that are sent as its block.
-  claim 0 <= first - @first_plant(result.low) < @size_of(result.low)
-  claim 0 <= second - @first_plant(result.high) < @size_of(result.high)
+  claim 0 <= first - @first_place(result.low) < @size_of(result.low)
+  claim 0 <= second - @first_place(result.high) < @size_of(result.high)
 
   Tile { low: first / @block_size, high: second / @block_size }
 }
 
 // Returns where a pair comes in its tile's answer, which is ordered by first plant, then by second.
-pub fn Layout.position_in_tile(self, first: Plant, second: Plant) -> Int {
+pub fn Layout.position_in_tile(self, first: Place, second: Place) -> Int {
   spec own = @tile_of(first, second)
   claim result == own.position(
-    first - @first_plant(own.low),
-    second - @first_plant(own.high),
+    first - @first_place(own.low),
+    second - @first_place(own.high),
     @size_of(own.high),
   )
 

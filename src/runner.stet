@@ -158,7 +158,7 @@ fn Runner.send(edit self, helper: Helper, step: Step) {
     :load(block) => {
       (plant_count, record_bytes) = (@layout.size_of(block), @plants.record_bytes)
       pipes.queue(:load(block, plant_count, record_bytes))
-      pipes.queue_records(@layout.first_plant(block) * record_bytes, plant_count * record_bytes)
+      pipes.queue_records(@layout.first_place(block) * record_bytes, plant_count * record_bytes)
       @traffic.loads += 1
       @traffic.bytes += plant_count * record_bytes
     }

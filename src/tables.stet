@@ -101,7 +101,7 @@ pub fn write_scores<E>(
     invariant totals.has_own_verdicts(found, min_shared)
 
     strip = found.strip(block, min_shared)
-    start = layout.first_plant(block)
+    start = layout.first_place(block)
     for first in start..start + layout.size_of(block) {
       invariant has_rows_before(first, 0, plant_count)
       invariant totals.has_offers_before(first, first + 1, plant_count, partner_count)
