@@ -10,13 +10,14 @@ pub const piece_bytes = 256 << 10
 
 pub data InvalidReply {}
 
-// What's still to be sent is `unsent`, and then the records file from `next_byte` to `end_byte`.
+data ByteRange { start: Size, end: Size }
+
+// What's still to be sent is `unsent`, and then these `ranges` of the records file.
 pub unique type Link {
   helper: Helper,
   lines: streams.LineReader,
   unsent: List<u8> = [],
-  next_byte: Size = 0,
-  end_byte: Size = 0,
+  ranges: Deque<ByteRange> = Deque(),
 }
 
 pub fn Link.new(helper: Helper, max_reply_bytes: Size) -> Link {
@@ -25,21 +26,21 @@ pub fn Link.new(helper: Helper, max_reply_bytes: Size) -> Link {
 
 pub fn Link.queue(edit self, request: Request) { @unsent.extend(request.line()) }
 
-// Makes this range of the records file follow the request that was just queued.
+// Makes this range of the records file follow what was just queued.
 pub fn Link.queue_records(edit self, offset: Size, size: Size) {
-  (@next_byte, @end_byte) = (offset, offset + size)
+  if @ranges.last() is some(last) and last.end == offset {
+    @ranges[@ranges.size - 1].end += size
+  } else {
+    @ranges.push_back(ByteRange { start: offset, end: offset + size })
+  }
 }
 
-fn Link.is_sending(self) -> Bool { not @unsent.is_empty() or @next_byte < @end_byte }
+fn Link.is_sending(self) -> Bool { not @unsent.is_empty() or not @ranges.is_empty() }
 
 // Sends as much as there's room for, without waiting. Call it again when the pipe is writable.
 pub fn Link.send_more(edit self, edit processes: Children<Helper>, records: io.File) {
   while @is_sending() {
-    if @unsent.is_empty() {
-      @unsent = records.read_exact(@next_byte, min(piece_bytes, @end_byte - @next_byte))
-        else panic("every plant has a record")
-      @next_byte += @unsent.size
-    }
+    if @unsent.is_empty() { @read_piece(records) }
 
     // If the pipe is closed, the helper's exit or its time limit will follow.
     if processes.send(@helper, @unsent) is :full | :closed { return }
@@ -47,12 +48,20 @@ pub fn Link.send_more(edit self, edit processes: Children<Helper>, records: io.F
   }
 }
 
+fn Link.read_piece(edit self, records: io.File) {
+  while @unsent.size < piece_bytes and @ranges.pop_front() is some(range) {
+    size = min(piece_bytes - @unsent.size, range.end - range.start)
+    @unsent.append(records.read_exact(range.start, size) else panic("every plant has a record"))
+    if range.start + size < range.end {
+      @ranges.push_front(ByteRange { ..range, start: range.start + size })
+    }
+  }
+}
+
 // Takes the next whole reply from the bytes that have arrived.
 pub fn Link.next_reply(edit self, edit arrived: List<u8>) -> Reply? {
   // No reply is believed while any of the request or its block is still to be sent.
-  claim if succeeds and result is not none {
-    old @unsent.is_empty() and old @next_byte >= old @end_byte
-  }
+  claim if succeeds and result is not none { old @unsent.is_empty() and old @ranges.is_empty() }
 
   has_line = @lines.next_from_buffer(edit arrived, false) catch streams.LineTooLong(_) {
     fail InvalidReply {}
