@@ -58,6 +58,17 @@ pub type Eligibility {
   mates: List<List<Plant>>,          // Each group's mates, which may include its own plants.
 }
 
+pub spec fn Eligibility.can_pollinate(self, seed: Int, pollen: Int) -> Bool {
+  (some(mother), some(father)) = (@parents.get(seed), @parents.get(pollen)) else return false
+  mother.role is some(:seed | :both)
+    and father.role is some(:pollen | :both)
+    and if @allowed is some(listed) { listed.crosses.has((mother.ploidy, father.ploidy)) }
+}
+
+pub spec fn Eligibility.is_eligible(self, first: Int, second: Int) -> Bool {
+  first != second and (@can_pollinate(first, second) or @can_pollinate(second, first))
+}
+
 // `ploidies` has an item for each plant, and so has `roles` if it's given.
 pub fn Eligibility.new(ploidies: [Ploidy], roles: List<Role?>?, allowed: Ploidies?) -> Eligibility {
   parents = List.filled_by(ploidies.size, plant => {
@@ -91,9 +102,17 @@ fn mates_for(parent: Parent, parents: [Parent], allowed: Ploidies?) -> List<Plan
   mates
 }
 
+pub fn Eligibility.group_count(self) -> Size { @mates.size }
+
 // Returns the plants that this one can be crossed with, in the input's order. If it could be
 // crossed with a copy of itself, it's among them.
 pub fn Eligibility.mates_of(self, plant: Plant) -> [Plant] { @mates[@groups[plant]] }
+
+// Returns the plants that come after this one in the input, and make an eligible pair with it.
+pub fn Eligibility.later_mates(self, plant: Plant) -> [Plant] {
+  mates = @mates_of(plant)
+  mates[mates.partition_point(mate => mate <= plant)..]
+}
 
 pub fn Eligibility.is_in_a_pair(self, plant: Plant) -> Bool {
   @mates_of(plant).any(mate => mate != plant)

@@ -42,6 +42,7 @@ test "each plant's mates and roles match the plain rule" (trial: Trial) {
   for plant in all {
     expected = all.filter(other => trial.is_pair(plant, other))
     expect pairs.mates_of(plant).filter(mate => mate != plant) == expected
+    expect pairs.later_mates(plant) == expected.filter(mate => mate > plant)
     expect pairs.is_in_a_pair(plant) == not expected.is_empty()
     for other in all {
       role = pairs.role(plant, other)

@@ -9,6 +9,7 @@ import system
 import tasks
 import unix
 import ./blocks { BlockLimit, Count }
+import ./eligibility { Eligibility }
 import ./genotype { MarkerCount }
 import ./helper
 import ./plants { InvalidInput, Plants }
@@ -91,25 +92,25 @@ fn fill_folder(
   input: cli.FileOrDash,
   options: ScoreOptions,
 ) -> Summary {
-  claim before runner.run(team, _, _) {
+  claim before runner.run(team, _, _, _) {
     team.patience == options.patience and team.timeout == options.timeout
   }
 
   // The tables follow the user's options, and the partners are those that were ranked.
-  claim before tables.write_scores(_, _, min_shared, partner_count, _) {
+  claim before tables.write_scores(_, _, _, min_shared, partner_count, _) {
     partner_count == options.partners
       and if options.min_shared is some(given) { min_shared == given }
   }
 
   claim before tables.write_partners(_, shortlists, _) {
-    any tables.write_scores(_, _, _, _, _) returned totals {
+    any tables.write_scores(_, _, _, _, _, _) returned totals {
       identical(totals.shortlists, shortlists)
     }
   }
 
   // Unless the user chose a minimum, a pair gets a score just if it shares enough of the input's
   // markers. So a failed sample gets none, and plants that share every marker always get one.
-  claim before tables.write_scores(_, _, min_shared, _, _) {
+  claim before tables.write_scores(_, _, _, min_shared, _, _) {
     if options.min_shared is none {
       any Plants.read(_, _) returned input_plants {
         every shared: MarkerCount {
@@ -120,6 +121,7 @@ fn fill_folder(
   }
 
   candidates = Plants.read(io.reader_or_stdin(input.path()), scratch_file())
+  pairs = Eligibility.new(candidates.ploidies, none, none)
   min_shared = options.min_shared else results.default_min_shared(candidates.marker_count)
   team = runner.Options {
     helper_count: min(options.helpers else Process.cpus().size, max(candidates.names.size, 1)),
@@ -130,10 +132,10 @@ fn fill_folder(
     program: options.helper_program,
   }
 
-  (found, traffic) = runner.run(team, candidates, scratch_file())
+  (found, traffic) = runner.run(team, candidates, pairs, scratch_file())
   var totals = tables.Totals { shortlists: [] }
   folder.add_file("scores.csv", add => {
-    totals = tables.write_scores(candidates.names, found, min_shared, options.partners, add)
+    totals = tables.write_scores(candidates.names, pairs, found, min_shared, options.partners, add)
   })
 
   folder.add_file(
@@ -145,7 +147,7 @@ fn fill_folder(
     unscored: totals.unscored,
     below_minimum: totals.below_minimum,
     min_shared,
-    block_count: found.layout.block_count(),
+    block_count: found.placement.layout.block_count(),
     traffic,
   }
 }

@@ -27,6 +27,11 @@ pub type Shortlist {
   claim @unscored == @offered.count(offer => offer.verdict is not :scored(_))
   claim @partners.size == min(@max_size, @offered.size - @unscored)
 
+  // No plant is offered twice.
+  claim every later, offer in @offered {
+    every earlier in 0..later { @offered[earlier].plant < offer.plant }
+  }
+
   // The list is in order, and has only scores that were really given.
   claim every later, partner in @partners {
     every earlier in 0..later {
@@ -45,6 +50,10 @@ pub type Shortlist {
           and every partner in @partners { partner.ranks_before(offer.plant, similarity.score) })
     }
   }
+
+pub spec fn Shortlist.was_offered(self, plant: Int) -> Bool {
+  any offer in @offered { offer.plant == plant }
+}
 
 pub fn Shortlist.new(max_size: Count) -> Shortlist {
   claim result.max_size == max_size and result.offered.is_empty()

@@ -8,6 +8,12 @@ pub type Placement {
   pub readonly places: List<Place?>,  // Each plant's place, if it has one.
 }
 
+// Whether one of the two plants is in each of the tile's blocks.
+pub spec fn Placement.is_in(self, tile: Tile, first: Plant, second: Plant) -> Bool {
+  (some(some(a)), some(some(b))) = (@places.get(first), @places.get(second)) else return false
+  tile.low == min(a, b) / @layout.block_size and tile.high == max(a, b) / @layout.block_size
+}
+
 // A route keeps the early blocks in place and passes the later ones by. So the plants with the most
 // mates come first, and each group stays together, wherever its plants are in the input.
 pub fn Placement.new(pairs: Eligibility, block_size: Count) -> Placement {

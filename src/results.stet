@@ -1,9 +1,11 @@
 // The result for each pair. Scores wait in a scratch file, since their number grows with the square
 // of the plants'.
 import io
-import ./blocks { Block, Layout, Plant, Tile }
+import ./blocks { Plant, Tile }
+import ./eligibility { Group }
 import ./genotype { MarkerCount, Similarity }
 import ./ledger { Failure, Ledger }
+import ./placement { Placement }
 
 // Only the first case has a score, so no code can read one from the others.
 pub type Verdict = scored(Similarity) | too_few_markers(shared: Int) | failed(Failure)
@@ -73,7 +75,7 @@ pub fn ScoreFile.add(self, answers: [Similarity?]) -> Size {
   offset
 }
 
-pub data Results { layout: Layout, ledger: Ledger, scores: ScoreFile }
+pub data Results { placement: Placement, ledger: Ledger, scores: ScoreFile }
 
 // Whether this is the tile's failure, or follows from the answer that the score file has there.
 spec fn Results.is_verdict_at(
@@ -102,64 +104,71 @@ pub spec fn Results.is_verdict(
   second: Plant,
   verdict: Verdict,
 ) -> Bool {
-  if first >= second { return false }
-  size = @layout.block_size
-  tile = Tile { low: first / size, high: second / size }
-  column_count = min(size, @layout.plant_count - tile.high * size)
+  (some(some(a)), some(some(b))) =
+    (@placement.places.get(first), @placement.places.get(second)) else return false
+  if a == b { return false }
+  (low, high, size) = (min(a, b), max(a, b), @placement.layout.block_size)
+  tile = Tile { low: low / size, high: high / size }
+  column_count = min(size, @placement.layout.plant_count - tile.high * size)
   @is_verdict_at(
     stored,
     min_shared,
     tile,
-    tile.position(first % size, second % size, column_count),
+    tile.position(low % size, high % size, column_count),
     verdict,
   )
 }
 
-// The verdicts of the pairs whose first plant is in one block. Only one strip is in memory at once.
-pub type Strip { pub readonly layout: Layout, pub readonly low: Block, tiles: List<List<Verdict>> }
+data ReadTile { tile: Tile, verdicts: List<Verdict> }
 
-pub spec fn Strip.is_from(self, found: Results, stored: [u8], min_shared: MarkerCount) -> Bool {
-  @layout == found.layout and every index, verdicts in @tiles {
-    @low + index <= Size.largest() and every position, verdict in verdicts {
-      found.is_verdict_at(
-        stored,
-        min_shared,
-        Tile { low: @low, high: @low + index },
-        position,
-        verdict,
-      )
-    }
-  }
-}
+// The tiles that are in memory. As the rows follow the input, each group's plants go through their
+// blocks one at a time. So each group has a strip, with room for one tile for each block of mates.
+pub type Strips { slots: List<ReadTile?> }
 
-pub fn Results.strip(self, low: Block, min_shared: MarkerCount) -> Strip {
-  claim never uses files except [files.read]
-  claim if succeeds { result.layout == @layout and result.low == low }
-  claim every stored: List<u8> {
-    if succeeds and io.holds(@scores.file.name, stored) { result.is_from(self, stored, min_shared) }
-  }
-
-  var strip = Strip { layout: @layout, low, tiles: [] }
-  for high in low..@layout.block_count() {
-    strip.tiles.push(@verdicts(Tile { low, high }, min_shared))
-  }
-
-  strip
-}
-
-pub fn Strip.verdict(self, first: Plant, second: Plant) -> Verdict {
-  proved require first / @layout.block_size == @low
-  claim every found: Results {
-    every stored: List<u8> {
-      every min_shared: MarkerCount {
-        if @is_from(found, stored, min_shared) {
-          found.is_verdict(stored, min_shared, first, second, result)
-        }
+pub spec fn Strips.is_from(self, found: Results, stored: [u8], min_shared: MarkerCount) -> Bool {
+  every slot in @slots {
+    if slot is some(held) {
+      every position, verdict in held.verdicts {
+        found.is_verdict_at(stored, min_shared, held.tile, position, verdict)
       }
     }
   }
+}
 
-  @tiles[@layout.tile_of(first, second).high - @low][@layout.position_in_tile(first, second)]
+pub fn Strips.new(found: Results, group_count: Size) -> Strips {
+  Strips { slots: List.filled(group_count * found.placement.layout.block_count(), none) }
+}
+
+// `group` is that of `first`.
+pub fn Strips.verdict(
+  edit self,
+  found: Results,
+  min_shared: MarkerCount,
+  group: Group,
+  first: Plant,
+  second: Plant,
+) -> Verdict {
+  claim never uses files except [files.read]
+  claim every stored: List<u8> {
+    if succeeds
+        and io.holds(found.scores.file.name, stored)
+        and (old self).is_from(found, stored, min_shared) {
+      @is_from(found, stored, min_shared)
+        and found.is_verdict(stored, min_shared, first, second, result)
+    }
+  }
+
+  layout = found.placement.layout
+  (own, other) = (found.placement.place_of(first), found.placement.place_of(second))
+  (low, high) = (min(own, other), max(own, other))
+  (tile, position) = (layout.tile_of(low, high), layout.position_in_tile(low, high))
+  slot = group * layout.block_count() + if own < other { tile.high } else { tile.low }
+  if @slots[slot] is some(held) and held.tile == tile { return held.verdicts[position] }
+
+  verdicts = found.verdicts(tile, min_shared)
+  verdict = verdicts[position]
+  @slots[slot] = ReadTile { tile, verdicts }
+  verdict
 }
 
 fn Results.verdicts(self, tile: Tile, min_shared: MarkerCount) -> List<Verdict> {
@@ -171,7 +180,7 @@ fn Results.verdicts(self, tile: Tile, min_shared: MarkerCount) -> List<Verdict> 
     }
   }
 
-  pair_count = @layout.pair_count(tile)
+  pair_count = @placement.layout.pair_count(tile)
   match @ledger.outcomes.get(tile) else panic("a finished schedule has settled every tile") {
     :failed(cause) => List.filled(pair_count, Verdict.failed(cause))
     :scored(offset) => {

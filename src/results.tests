@@ -1,4 +1,5 @@
 import system { FakeDisk }
+import ./eligibility { Eligibility }
 
 with Fs, Disk, FileInfo, FileControl = FakeDisk.new()
 
@@ -13,10 +14,13 @@ test "each pair gets its own answer or its tile's failure, in whatever order the
   settled.settle(Tile { low: 0, high: 0 }, :scored(scores.add([close])))
 
   var seen = List<(Plant, Plant, Verdict)>()
-  results = Results { layout: Layout { plant_count: 4, block_size: 2 }, ledger: settled, scores }
+  placed = Placement.new(Eligibility.new([2, 2, 2, 2], none, none), 2)
+  results = Results { placement: placed, ledger: settled, scores }
+  var strips = Strips.new(results, 1)
   for first in 0..4 {
-    strip = results.strip(first / 2, 5)
-    for second in first + 1..4 { seen.push((first, second, strip.verdict(first, second))) }
+    for second in first + 1..4 {
+      seen.push((first, second, strips.verdict(results, 5, 0, first, second)))
+    }
   }
 
   expect seen == [

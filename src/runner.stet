@@ -5,11 +5,13 @@ import exec
 import io
 import tasks
 import ./backlog { Helper }
-import ./blocks { BlockLimit, Count, Layout, Tile }
+import ./blocks { BlockLimit, Count, Plant, Tile }
+import ./eligibility { Eligibility }
 import ./genotype { Similarity }
 import ./holdings { Step }
 import ./ledger { Failure }
 import ./link { InvalidReply, Link }
+import ./placement { Placement }
 import ./plants { Plants }
 import ./protocol { Reply }
 import ./results { Results, ScoreFile }
@@ -31,7 +33,7 @@ pub data Traffic { loads: Int = 0, bytes: Int = 0 }
 unique type Runner {
   options: Options,
   plants: read Plants,
-  layout: Layout,
+  placement: Placement,
   scores: ScoreFile,
   schedule: Schedule,
   processes: Children<Helper>,
@@ -42,10 +44,22 @@ unique type Runner {
   // A helper is timed if it owes an answer, and only then.
   claim every helper: Helper { @asked_at.has(helper) == @schedule.is_waiting_for(helper) }
 
-// Has helpers compare every pair, until each has an answer or has been given up.
-pub fn run(options: Options, candidates: Plants, take scratch: io.File) -> (Results, Traffic) {
+// Has helpers compare every eligible pair, until each has an answer or has been given up.
+pub fn run(
+  options: Options,
+  candidates: Plants,
+  pairs: Eligibility,
+  take scratch: io.File,
+) -> (Results, Traffic) {
+  // Every eligible pair is in a tile that has an outcome.
   claim if succeeds {
-    result.0.ledger.is_complete(blocks.all_tiles(result.0.layout.block_count()))
+    every first: Plant {
+      every second: Plant {
+        if pairs.is_eligible(first, second) {
+          any tile, _ in result.0.ledger.outcomes { result.0.placement.is_in(tile, first, second) }
+        }
+      }
+    }
   }
 
   // A helper is sent only what the schedule has just chosen for it.
@@ -62,18 +76,13 @@ pub fn run(options: Options, candidates: Plants, take scratch: io.File) -> (Resu
   claim never uses Children.set_time_limit except [Runner.end_overdue]
   claim before Children<Helper>.add(_, _, _, limit, _) { limit == forever }
 
-  layout = Layout { plant_count: candidates.names.size, block_size: options.block_size }
-
+  placed = Placement.new(pairs, options.block_size)
   var runner = Runner {
     options,
     plants: candidates,
-    layout,
+    placement: placed,
     scores: ScoreFile { file: scratch },
-    schedule: Schedule.new(
-      blocks.all_tiles(layout.block_count()),
-      options.helper_count,
-      options.max_blocks,
-    ),
+    schedule: Schedule.new(placed.tiles(pairs), options.helper_count, options.max_blocks),
     processes: Children<Helper>.new(link.piece_bytes),
   }
 
@@ -88,7 +97,10 @@ pub fn run(options: Options, candidates: Plants, take scratch: io.File) -> (Resu
   }
 
   runner.processes.stop_all()
-  (Results { layout, ledger: runner.schedule.ledger, scores: take runner.scores }, runner.traffic)
+  (
+    Results { placement: placed, ledger: runner.schedule.ledger, scores: take runner.scores },
+    runner.traffic,
+  )
 }
 
 fn Runner.has_waited(self, helper: Helper, time: Duration, now: Duration) -> Bool {
@@ -147,7 +159,7 @@ fn Runner.start(edit self, helper: Helper) {
   started = exec.start(@options.command(), setup)
   if not @processes.add(helper, started) { panic("a helper is only replaced after it has exited") }
 
-  block_size = @layout.size_of(0)
+  block_size = @placement.layout.size_of(0)
   @links[helper] = Link.new(helper, protocol.max_reply_bytes(block_size * block_size))
 }
 
@@ -156,9 +168,12 @@ fn Runner.send(edit self, helper: Helper, step: Step) {
   edit pipes = @links.get(helper) else return
   match step {
     :load(block) => {
-      (plant_count, record_bytes) = (@layout.size_of(block), @plants.record_bytes)
+      (plant_count, record_bytes) = (@placement.layout.size_of(block), @plants.record_bytes)
       pipes.queue(:load(block, plant_count, record_bytes))
-      pipes.queue_records(@layout.first_place(block) * record_bytes, plant_count * record_bytes)
+      for plant in @placement.plants_in(block) {
+        pipes.queue_records(plant * record_bytes, record_bytes)
+      }
+
       @traffic.loads += 1
       @traffic.bytes += plant_count * record_bytes
     }
@@ -213,7 +228,7 @@ fn Runner.report_for(self, reply: Reply) -> Report {
   claim if succeeds and result is :compared(tile, offset) {
     reply is :scores(answered, answers)
       and answered == tile
-      and answers.size == @layout.pair_count(tile)
+      and answers.size == @placement.layout.pair_count(tile)
       and any ScoreFile.add(_, stored) returned at { stored == answers and at == offset }
   }
 
@@ -229,8 +244,8 @@ fn Runner.report_for(self, reply: Reply) -> Report {
 }
 
 fn Runner.fits(self, tile: Tile, answers: [Similarity?]) -> Bool {
-  tile.high < @layout.block_count()
-    and answers.size == @layout.pair_count(tile)
+  tile.high < @placement.layout.block_count()
+    and answers.size == @placement.layout.pair_count(tile)
     and not answers.any(
       answer => answer is some(found) and found.shared_markers > @plants.marker_count
     )

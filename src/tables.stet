@@ -4,9 +4,10 @@ part proofs/tables
 import csv
 import io
 import ./blocks { Count, Plant }
+import ./eligibility { Eligibility }
 import ./genotype { MarkerCount, Similarity, max_score }
 import ./partners { Partner, Shortlist }
-import ./results { Results, Verdict }
+import ./results { Results, Strips, Verdict }
 
 // A spreadsheet would read an empty cell as zero.
 const missing = "NA"
@@ -37,30 +38,35 @@ spec fn Totals.has_own_verdicts(self, found: Results, min_shared: MarkerCount) -
   }
 }
 
-// Writes a row for each pair, and ranks the partners in the same pass.
+// Writes a row for each eligible pair, and ranks the partners in the same pass.
 pub fn write_scores<E>(
   names: [Text],
+  pairs: Eligibility,
   found: Results,
   min_shared: MarkerCount,
   partner_count: Count,
   add: fn([u8]) fails E,
 ) -> Totals {
-  require names.size == found.layout.plant_count
+  require names.size == pairs.parents.size
   spec plant_count = names.size
 
-  // Every pair gets a row. Rows follow the input's order, so no pair gets two.
+  // Just the eligible pairs get rows. Rows follow the input's order, so no pair gets two.
   claim if succeeds {
     every first: Plant {
       every second: Plant {
-        if first < second < plant_count { write_score_row(first: first, second: second) returned _ }
+        if first < second and pairs.is_eligible(first, second) {
+          write_score_row(first: first, second: second) returned _
+        }
       }
     }
   } except [add]
 
   claim before write_score_row(_, first, second, _, _) {
-    first < second < plant_count and every write_score_row(_, a, b, _, _) returned _ {
-      a < first or (a == first and b < second)
-    }
+    first < second
+      and pairs.is_eligible(first, second)
+      and every write_score_row(_, a, b, _, _) returned _ {
+        a < first or (a == first and b < second)
+      }
   } except [add]
 
   // Each row has its own pair's verdict.
@@ -73,14 +79,12 @@ pub fn write_scores<E>(
     }
   } except [add]
 
-  // Each plant's shortlist is chosen from all the other plants, by those same verdicts.
+  // Each plant's shortlist is chosen from just its eligible pairs, by those same verdicts.
   claim if succeeds {
     result.shortlists.size == plant_count and every plant, shortlist in result.shortlists {
-      shortlist.max_size == partner_count
-        and shortlist.offered.size == plant_count - 1
-        and every at, offer in shortlist.offered {
-          offer.plant == if at < plant { at } else { at + 1 }
-        }
+      shortlist.max_size == partner_count and every other: Plant {
+        shortlist.was_offered(other) == pairs.is_eligible(plant, other)
+      }
     }
   }
 
@@ -89,36 +93,30 @@ pub fn write_scores<E>(
   var totals = Totals { shortlists: List.filled(names.size, Shortlist.new(partner_count)) }
   cells = names.map(name => name_cell(name))
   add("plant_a,plant_b,relatedness,shared_markers,failure\n")
-  layout = found.layout
-  for block in 0..layout.block_count() {
-    invariant has_rows_before(block * layout.block_size, 0, plant_count)
-    invariant totals.has_offers_before(
-      min(block * layout.block_size, plant_count),
-      min(block * layout.block_size, plant_count) + 1,
-      plant_count,
-      partner_count,
-    )
-    invariant totals.has_own_verdicts(found, min_shared)
+  var strips = Strips.new(found, pairs.group_count())
+  for first in 0..names.size {
+    invariant has_rows_before(pairs, first, 0)
+    invariant totals.has_offers_before(pairs, first, 0, partner_count)
+    invariant totals.has_own_verdicts(found, min_shared) and is_read_from(strips, found, min_shared)
 
-    strip = found.strip(block, min_shared)
-    start = layout.first_place(block)
-    for first in start..start + layout.size_of(block) {
-      invariant has_rows_before(first, 0, plant_count)
-      invariant totals.has_offers_before(first, first + 1, plant_count, partner_count)
+    (group, mates) = (pairs.groups[first], pairs.later_mates(first))
+    for at, second in mates {
+      invariant has_rows_before(pairs, first, mates.get(at) else plant_count)
+      invariant totals.has_offers_before(
+        pairs,
+        first,
+        mates.get(at) else plant_count,
+        partner_count,
+      )
       invariant totals.has_own_verdicts(found, min_shared)
+        and is_read_from(strips, found, min_shared)
 
-      for second in first + 1..layout.plant_count {
-        invariant has_rows_before(first, second, plant_count)
-        invariant totals.has_offers_before(first, second, plant_count, partner_count)
-        invariant totals.has_own_verdicts(found, min_shared)
-
-        verdict = strip.verdict(first, second)
-        write_score_row(cells, first, second, verdict, add)
-        totals.shortlists[first].offer(second, verdict)
-        totals.shortlists[second].offer(first, verdict)
-        if verdict is :scored(_) { totals.scored += 1 } else { totals.unscored += 1 }
-        if verdict is :too_few_markers(_) { totals.below_minimum += 1 }
-      }
+      verdict = strips.verdict(found, min_shared, group, first, second)
+      write_score_row(cells, first, second, verdict, add)
+      totals.shortlists[first].offer(second, verdict)
+      totals.shortlists[second].offer(first, verdict)
+      if verdict is :scored(_) { totals.scored += 1 } else { totals.unscored += 1 }
+      if verdict is :too_few_markers(_) { totals.below_minimum += 1 }
     }
   }
 
