@@ -9,7 +9,7 @@ import system
 import tasks
 import unix
 import ./blocks { BlockLimit, Count }
-import ./eligibility { Eligibility }
+import ./eligibility { Eligibility, Ploidies }
 import ./genotype { MarkerCount }
 import ./helper
 import ./plants { InvalidInput, Plants }
@@ -26,6 +26,9 @@ type Subcommand =
 data ScoreOptions {
   out: cli.File,        // a new folder, for scores.csv and partners.csv
   partners: Count = 5,  // how many partners to list for each plant
+  // the allowed crosses, such as 4x2,2x2: the seed parent's ploidy,
+  // x, and the pollen parent's (by default any are allowed)
+  ploidies: Ploidies?,
   // the fewest shared markers that give a score (by default a quarter
   // of the input's markers, rounded up, or 1,000 if that's less)
   min_shared: MarkerCount?,
@@ -46,7 +49,9 @@ data HelperOptions {
 Subcommand is cli.Cli
 
 ScoreOptions is cli.Cli {
-  out as "-o --out FOLDER", helper_program as "--helper-program PROGRAM"
+  out as "-o --out FOLDER",
+  ploidies as "--ploidies LIST",
+  helper_program as "--helper-program PROGRAM"
 }
 
 HelperOptions is cli.Cli
@@ -71,6 +76,7 @@ data Summary {
   scored: Int,
   unscored: Int,
   below_minimum: Int,
+  ineligible: Int?,  // A run on all pairs doesn't report these.
   min_shared: MarkerCount,
   block_count: Int,
   traffic: runner.Traffic,
@@ -102,7 +108,7 @@ fn fill_folder(
       and if options.min_shared is some(given) { min_shared == given }
   }
 
-  claim before tables.write_partners(_, shortlists, _) {
+  claim before tables.write_partners(_, _, shortlists, _) {
     any tables.write_scores(_, _, _, _, _, _) returned totals {
       identical(totals.shortlists, shortlists)
     }
@@ -121,7 +127,7 @@ fn fill_folder(
   }
 
   candidates = Plants.read(io.reader_or_stdin(input.path()), scratch_file())
-  pairs = Eligibility.new(candidates.ploidies, none, none)
+  pairs = Eligibility.new(candidates.ploidies, none, options.ploidies)
   min_shared = options.min_shared else results.default_min_shared(candidates.marker_count)
   team = runner.Options {
     helper_count: min(options.helpers else Process.cpus().size, max(candidates.names.size, 1)),
@@ -140,12 +146,19 @@ fn fill_folder(
 
   folder.add_file(
     "partners.csv",
-    add => tables.write_partners(candidates.names, totals.shortlists, add),
+    add => tables.write_partners(candidates.names, pairs, totals.shortlists, add),
   )
+
+  all_pairs = candidates.names.size * (candidates.names.size - 1) / 2
   Summary {
     scored: totals.scored,
     unscored: totals.unscored,
     below_minimum: totals.below_minimum,
+    ineligible: if pairs.is_restricted {
+      all_pairs - totals.scored - totals.unscored
+    } else {
+      none
+    },
     min_shared,
     block_count: found.placement.layout.block_count(),
     traffic,
@@ -174,6 +187,10 @@ fn Summary.print(self) {
   // The minimum has no commas, so that it can be copied to a command line.
   if @below_minimum > 0 {
     Console.print("{@below_minimum.with_noun("pair", "pairs")} below --min-shared {@min_shared}")
+  }
+
+  if @ineligible is some(count) {
+    Console.print("{count.with_noun("pair", "pairs")} not eligible")
   }
 }
 

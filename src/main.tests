@@ -667,3 +667,104 @@ test "of two runs at once for the same folder, just one writes it" with scenario
     expect rows_of("out/partners.csv").size == if codes[0] == 0 { 5 } else { 9 }
   })
 }
+
+const mixed_ploidies = """
+  plant,ploidy,calls
+  A,4,0044
+  B,2,2200
+  C,3,3300
+  D,2,0012
+  E,4,4400
+  """
+
+fn score_mixed(options: Str) -> CommandResult {
+  run_command("score - --out out --helpers 1 {options}", input: mixed_ploidies)
+}
+
+test "--ploidies leaves only its crosses in the tables, with each plant's role" with scenarios {
+  in_garden(() => {
+    expect score_mixed("--ploidies 4x2 --partners 1") == CommandResult {
+      stdout: "4 pairs scored, 0 without a score\n1 block, 1 load, 12 bytes of plants sent\n"
+        + "6 pairs not eligible\n",
+    }
+
+    expect rows_of("out/scores.csv") == [
+      "plant_a,plant_b,relatedness,shared_markers,failure,role",
+      "A,B,0.000000,4,,seed",
+      "A,D,0.875000,4,,seed",
+      "B,E,1.000000,4,,pollen",
+      "D,E,0.125000,4,,pollen",
+    ]
+
+    expect rows_of("out/partners.csv") == [
+      "plant,rank,partner,relatedness,shared_markers,unscored_partners,role",
+      "A,1,B,0.000000,4,0,seed",
+      "B,1,A,0.000000,4,0,pollen",
+      "C,NA,,NA,NA,0,NA",
+      "D,1,E,0.125000,4,0,pollen",
+      "E,1,D,0.125000,4,0,seed",
+    ]
+  })
+}
+
+test "with no eligible pair, the run succeeds and starts no helper" with scenarios {
+  in_garden(() => {
+    expect score_mixed("--ploidies 3x3") == CommandResult {
+      stdout: "0 pairs scored, 0 without a score\n0 blocks, 0 loads, 0 bytes of plants sent\n"
+        + "10 pairs not eligible\n",
+    }
+
+    expect Exec.calls.is_empty() and rows_of("out/scores.csv").size == 1
+    expect rows_of("out/partners.csv")[1..]
+      == ["A", "B", "C", "D", "E"].map(name => "{name},NA,,NA,NA,0,NA")
+  })
+}
+
+test "the summary counts the pairs that aren't eligible, even if there are none" with scenarios {
+  in_garden(() => {
+    (list, ending) =
+      each(("2x2", "\n0 pairs not eligible\n"), ("4x2", "\n1,035 pairs not eligible\n"))
+    ran = run_command("score - --out out --ploidies {list}", input: plantation(46))
+    expect ran.exit_code == 0 and ran.stdout.ends_with(ending)
+  })
+}
+
+fn expect_nothing_written(ran: CommandResult) {
+  expect ran.exit_code == 2 and ran.stdout == ""
+  expect read_file("out/scores.csv") is none and read_file("out/partners.csv") is none
+}
+
+test "a malformed --ploidies is a mistake" with scenarios {
+  in_garden(() => {
+    ran = score_mixed("--ploidies={each("4x2,2x", "", "0x2")}")
+    expect_nothing_written(ran)
+    expect Exec.calls.is_empty()
+      and ran.stderr.contains("--ploidies")
+      and ran.stderr.contains("such as 4x2,2x2")
+  })
+}
+
+test "the line of a plant that isn't used is still checked" with scenarios {
+  in_garden(() => {
+    ran = run_command("score - --out out --ploidies 4x2", input: "{mixed_ploidies}\nF,3,0004")
+    expect_nothing_written(ran)
+    expect Exec.calls.is_empty() and ran.stderr.starts_with("parents: line 7: ")
+  })
+}
+
+test "a lost helper fails only the eligible pairs of its tile" with scenarios {
+  in_garden(() => {
+    Exec.register("faulty", script_after_load(:sleep(0s)))
+    ran = score_mixed("--ploidies 4x2 --helper-program faulty")
+    expect ran.exit_code == 1 and ran.stdout.starts_with("0 pairs scored, 4 without a score\n")
+    expect ran.stdout.lines()[2..] == ["6 pairs not eligible"]
+    expect rows_of("out/scores.csv")[1..] == [
+      "A,B,NA,NA,helper died,seed",
+      "A,D,NA,NA,helper died,seed",
+      "B,E,NA,NA,helper died,pollen",
+      "D,E,NA,NA,helper died,pollen",
+    ]
+
+    expect rows_of("out/partners.csv")[2..4] == ["B,NA,,NA,NA,2,NA", "C,NA,,NA,NA,0,NA"]
+  })
+}

@@ -61,17 +61,17 @@ pub fn write_scores<E>(
     }
   } except [add]
 
-  claim before write_score_row(_, first, second, _, _) {
+  claim before write_score_row(_, first, second, _, _, _) {
     first < second
       and pairs.is_eligible(first, second)
-      and every write_score_row(_, a, b, _, _) returned _ {
+      and every write_score_row(_, a, b, _, _, _) returned _ {
         a < first or (a == first and b < second)
       }
   } except [add]
 
   // Each row has its own pair's verdict.
   claim never uses files except [files.read, add]
-  claim before write_score_row(_, first, second, verdict, _) {
+  claim before write_score_row(_, first, second, verdict, _, _) {
     every stored: List<u8> {
       if io.holds(found.scores.file.name, stored) {
         found.is_verdict(stored, min_shared, first, second, verdict)
@@ -92,7 +92,7 @@ pub fn write_scores<E>(
 
   var totals = Totals { shortlists: List.filled(names.size, Shortlist.new(partner_count)) }
   cells = names.map(name => name_cell(name))
-  add("plant_a,plant_b,relatedness,shared_markers,failure\n")
+  add("plant_a,plant_b,relatedness,shared_markers,failure{role_heading(pairs)}\n")
   var strips = Strips.new(found, pairs.group_count())
   for first in 0..names.size {
     invariant has_rows_before(pairs, first, 0)
@@ -112,7 +112,7 @@ pub fn write_scores<E>(
         and is_read_from(strips, found, min_shared)
 
       verdict = strips.verdict(found, min_shared, group, first, second)
-      write_score_row(cells, first, second, verdict, add)
+      write_score_row(cells, first, second, verdict, pairs, add)
       totals.shortlists[first].offer(second, verdict)
       totals.shortlists[second].offer(first, verdict)
       if verdict is :scored(_) { totals.scored += 1 } else { totals.unscored += 1 }
@@ -128,13 +128,20 @@ fn write_score_row<E>(
   first: Plant,
   second: Plant,
   verdict: Verdict,
+  pairs: Eligibility,
   add: fn([u8]) fails E,
 ) {
-  add("{cells[first]},{cells[second]},{verdict_cells(verdict)}\n")
+  role = role_cell(pairs, first, second)
+  add("{cells[first]},{cells[second]},{verdict_cells(verdict)}{role}\n")
 }
 
 // A plant that has no scored partner still gets a row, so that it can't be overlooked.
-pub fn write_partners<E>(names: [Text], shortlists: [Shortlist], add: fn([u8]) fails E) {
+pub fn write_partners<E>(
+  names: [Text],
+  pairs: Eligibility,
+  shortlists: [Shortlist],
+  add: fn([u8]) fails E,
+) {
   // Each plant's shortlist is written whole, once, and in order.
   claim if succeeds {
     every plant, shortlist in shortlists {
@@ -144,24 +151,25 @@ pub fn write_partners<E>(names: [Text], shortlists: [Shortlist], add: fn([u8]) f
     }
   } except [add]
 
-  claim before write_partner_row(_, plant, rank, partner, unscored, _) {
+  claim before write_partner_row(_, plant, rank, partner, unscored, _, _) {
     shortlists.get(plant) is some(shortlist)
       and shortlist.partners.get(rank - 1) == partner
       and unscored == shortlist.unscored
-      and every write_partner_row(_, a, b, _, _, _) returned _ {
+      and every write_partner_row(_, a, b, _, _, _, _) returned _ {
         a < plant or (a == plant and b < rank)
       }
   } except [add]
 
   cells = names.map(name => name_cell(name))
-  add("plant,rank,partner,relatedness,shared_markers,unscored_partners\n")
+  add("plant,rank,partner,relatedness,shared_markers,unscored_partners{role_heading(pairs)}\n")
   for plant, shortlist in shortlists {
     if shortlist.partners.is_empty() {
-      add("{cells[plant]},{missing},,{missing},{missing},{shortlist.unscored}\n")
+      role = role_cell(pairs, plant, none)
+      add("{cells[plant]},{missing},,{missing},{missing},{shortlist.unscored}{role}\n")
     }
 
     for index, partner in shortlist.partners {
-      write_partner_row(cells, plant, index + 1, partner, shortlist.unscored, add)
+      write_partner_row(cells, plant, index + 1, partner, shortlist.unscored, pairs, add)
     }
   }
 }
@@ -172,10 +180,23 @@ fn write_partner_row<E>(
   rank: Count,
   partner: Partner,
   unscored: Int,
+  pairs: Eligibility,
   add: fn([u8]) fails E,
 ) {
   ranked = "{rank},{cells[partner.plant]},{similarity_cells(partner.similarity)}"
-  add("{cells[plant]},{ranked},{unscored}\n")
+  add("{cells[plant]},{ranked},{unscored}{role_cell(pairs, plant, partner.plant)}\n")
+}
+
+// A run on all pairs has no column for roles, so these include the comma before it.
+fn role_heading(pairs: Eligibility) -> Str {
+  if pairs.is_restricted { ",role" } else { "" }
+}
+
+fn role_cell(pairs: Eligibility, plant: Plant, partner: Plant?) -> Text {
+  if not pairs.is_restricted { return "" }
+  other = partner else return ",{missing}"
+  role = pairs.role(plant, other) else panic("only an eligible pair gets a row")
+  ",{role.name}"
 }
 
 // Names are the only cells that may need quotes.
@@ -216,7 +237,8 @@ test "every plant is in the partners' table, even one without a score" {
   var first = Shortlist.new(1), second = Shortlist.new(1), written = List<u8>()
   first.offer(1, :scored(Similarity { score: 50_000, shared_markers: 9 }))
   second.offer(0, :failed(:died))
-  write_partners(["a", `b, "wild"`], [first, second], row => written.extend(row))
+  pairs = Eligibility.new([2, 2], none, none)
+  write_partners(["a", `b, "wild"`], pairs, [first, second], row => written.extend(row))
   expect written.utf8_lossy().lines()[1..]
     == [`a,1,"b, ""wild""",0.050000,9,0`, `"b, ""wild""",NA,,NA,NA,1`]
 }
