@@ -9,11 +9,12 @@ import system
 import tasks
 import unix
 import ./blocks { BlockLimit, Count }
-import ./eligibility { Eligibility, Ploidies }
+import ./eligibility { Eligibility, Ploidies, Role }
 import ./genotype { MarkerCount }
 import ./helper
 import ./plants { InvalidInput, Plants }
 import ./results
+import ./roles
 import ./runner
 import ./schedule
 import ./tables
@@ -26,6 +27,9 @@ type Subcommand =
 data ScoreOptions {
   out: cli.File,        // a new folder, for scores.csv and partners.csv
   partners: Count = 5,  // how many partners to list for each plant
+  // CSV with the header plant,role, where a role is seed, pollen, both or
+  // none, as for an unlisted plant (without this, every plant is both)
+  roles: cli.FileOrDash?,
   // the allowed crosses, such as 4x2,2x2: the seed parent's ploidy,
   // x, and the pollen parent's (by default any are allowed)
   ploidies: Ploidies?,
@@ -50,6 +54,7 @@ Subcommand is cli.Cli
 
 ScoreOptions is cli.Cli {
   out as "-o --out FOLDER",
+  roles as "--roles FILE",
   ploidies as "--ploidies LIST",
   helper_program as "--helper-program PROGRAM"
 }
@@ -93,6 +98,14 @@ fn scratch_file() -> io.File {
   file_changes.create_unnamed(folder)
 }
 
+data InvalidRoles { file: Text, mistake: InvalidInput }
+
+fn read_roles(file: cli.FileOrDash, names: [Text]) -> List<Role?> {
+  roles.read(io.reader_or_stdin(file.path()), names) catch InvalidInput(mistake) {
+    fail InvalidRoles { file: file.text(), mistake }
+  }
+}
+
 fn fill_folder(
   edit folder: file_trees.TreeWriter,
   input: cli.FileOrDash,
@@ -127,7 +140,8 @@ fn fill_folder(
   }
 
   candidates = Plants.read(io.reader_or_stdin(input.path()), scratch_file())
-  pairs = Eligibility.new(candidates.ploidies, none, options.ploidies)
+  given_roles = if options.roles is some(file) { read_roles(file, candidates.names) } else { none }
+  pairs = Eligibility.new(candidates.ploidies, given_roles, options.ploidies)
   min_shared = options.min_shared else results.default_min_shared(candidates.marker_count)
   team = runner.Options {
     helper_count: min(options.helpers else Process.cpus().size, max(candidates.names.size, 1)),
@@ -195,10 +209,16 @@ fn Summary.print(self) {
 }
 
 fn run_score(input: cli.FileOrDash, options: ScoreOptions) -> u8 {
+  if input.file() is none and options.roles is some(file) and file.file() is none {
+    return io.report(2, "parents: the plants and --roles can't both be standard input")
+  }
+
   summary = score(input, options) catch e {
     if tasks.is_canceled() { return io.report(2, "parents: interrupted") }
     return match e {
       InvalidInput(invalid) => io.report(2, "parents: line {invalid.line}: {invalid.problem}")
+      InvalidRoles { file, mistake } =>
+        io.report(2, "parents: {file}: line {mistake.line}: {mistake.problem}")
       else => io.report(2, "parents: {e}")
     }
   }

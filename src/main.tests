@@ -768,3 +768,90 @@ test "a lost helper fails only the eligible pairs of its tile" with scenarios {
     expect rows_of("out/partners.csv")[2..4] == ["B,NA,,NA,NA,2,NA", "C,NA,,NA,NA,0,NA"]
   })
 }
+
+test "--roles chooses the pairs and the plants that are sent, alone or with --ploidies"
+    with scenarios {
+  in_garden(() => {
+    (listed, options, summary) = each(
+      (
+        "D,both\n\"A\",seed\n \nE,none\nB,pollen\n",
+        "",
+        "3 pairs scored, 0 without a score\n1 block, 1 load, 9 bytes of plants sent\n"
+          + "7 pairs not eligible\n",
+      ),
+      (
+        "A,pollen\nB,seed\nC,both\nD,pollen\nE,seed\n",
+        "--ploidies 4x2,4x2",
+        "1 pair scored, 0 without a score\n1 block, 1 load, 6 bytes of plants sent\n"
+          + "9 pairs not eligible\n",
+      ),
+      (
+        "A,pollen\nB,pollen\nC,seed\nD,pollen\nE,pollen\n",
+        "--block-size 1 --max-blocks 2",
+        "4 pairs scored, 0 without a score\n5 blocks, 5 loads, 15 bytes of plants sent\n"
+          + "6 pairs not eligible\n",
+      ),
+    )
+
+    write_file("roles.csv", "plant,role\n{listed}")
+    expect score_mixed("--roles roles.csv {options}") == CommandResult { stdout: summary }
+  })
+}
+
+test "a plant with no role has no rows, and any other without a partner has one" with scenarios {
+  in_garden(() => {
+    write_file("roles.csv", "plant,role\nD,both\nB,both\nC,seed\nE,none\n")
+    ran = score_mixed("--roles roles.csv --ploidies 2x2,4x2")
+    expect ran.exit_code == 0 and rows_of("out/scores.csv")[1..] == ["B,D,0.125000,4,,both"]
+    expect rows_of("out/partners.csv")[1..]
+      == ["B,1,D,0.125000,4,0,both", "C,NA,,NA,NA,0,NA", "D,1,B,0.125000,4,0,both"]
+  })
+}
+
+test "only eligible pairs count as below the minimum" with scenarios {
+  in_garden(() => {
+    write_file("roles.csv", "plant,role\nA,seed\nB,pollen\nC,pollen\nD,pollen\n")
+    input = "plant,ploidy,calls\nA,2,00112200\nB,2,0011....\nC,2,....2211\nD,2,2.......\n"
+    expect run_command("score - --out out --helpers 1 --roles roles.csv", input: input)
+      == CommandResult {
+        exit_code: 1,
+        stdout: "2 pairs scored, 1 without a score\n1 block, 1 load, 20 bytes of plants sent\n"
+          + "1 pair below --min-shared 2\n3 pairs not eligible\n",
+      }
+  })
+}
+
+test "a mistake in the roles names the file and the line" with scenarios {
+  in_garden(() => {
+    (text, message) = each(
+      ("plant,role\nA,seed\nb,pollen\n", "line 3: there's no plant named b"),
+      ("\nplant,sex\n", "line 2: expected the header plant,role"),
+    )
+
+    write_file("roles.csv", text)
+    ran = score_mixed("--roles roles.csv")
+    expect_nothing_written(ran)
+    expect Exec.calls.is_empty() and ran.stderr == "parents: roles.csv: {message}\n"
+  })
+}
+
+test "the roles can come from standard input, unless the plants do" with scenarios {
+  in_garden(() => {
+    (option, problem) = each(("-", "can't both be standard input"), ("missing.csv", "missing.csv"))
+    refused = score_mixed("--roles {option}")
+    expect_nothing_written(refused)
+    expect refused.stderr.contains(problem)
+
+    listed = "plant,role\nMbwazirume,seed\nCalcutta 4,pollen\n"
+    ran = run_command("score plants.csv --out out --roles -", input: listed)
+    expect ran.exit_code == 0 and rows_of("out/scores.csv")[1..] == ["{garden_scores[2]},pollen"]
+  })
+}
+
+test "the help explains roles and ploidies" with scenarios {
+  in_garden(() => {
+    help = run_command("score --help").stdout.words().list().join(" ")
+    expect help.contains("--roles FILE CSV with the header plant,role")
+    expect help.contains("--ploidies LIST the allowed crosses, such as 4x2,2x2")
+  })
+}

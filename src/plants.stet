@@ -23,12 +23,7 @@ const header: List<Text> = ["plant", "ploidy", "calls"]
 
 // Reads CSV from `input`. `records` has to be an empty file.
 pub fn Plants.read(take input: io.Reader, take records: io.File) -> Plants {
-  var plants = Plants { records }, seen = Set<Text>(), rows = csv.line_reader(',')
-  rows.max_row_bytes = system.no_limit
-  if not next_row(edit input, edit rows) or rows.row != header {
-    fail InvalidInput { line: max(rows.line, 1), problem: "expected the header plant,ploidy,calls" }
-  }
-
+  var plants = Plants { records }, seen = Set<Text>(), rows = read_header(edit input, header)
   while next_row(edit input, edit rows) {
     plants.add(rows.row, rows.line)
     if not seen.add(rows.row[0]) {
@@ -39,8 +34,20 @@ pub fn Plants.read(take input: io.Reader, take records: io.File) -> Plants {
   plants
 }
 
+// Returns a reader for the rows that follow these column names.
+pub fn read_header(edit input: io.Reader, columns: [Text]) -> csv.LineReader {
+  var rows = csv.line_reader(',')
+  rows.max_row_bytes = system.no_limit
+  if not next_row(edit input, edit rows) or rows.row != columns {
+    expected = system.unquoted_line(columns.join(","))
+    fail InvalidInput { line: max(rows.line, 1), problem: "expected the header {expected}" }
+  }
+
+  rows
+}
+
 // Moves `rows` to the next row that isn't blank. Returns false at the end of the input.
-fn next_row(edit input: io.Reader, edit rows: csv.LineReader) -> Bool {
+pub fn next_row(edit input: io.Reader, edit rows: csv.LineReader) -> Bool {
   while input.read_line() is some(line) {
     // The reader is given a blank line as an empty one, which it skips but still counts.
     is_blank = line.all(byte => byte is ' ' | '\t')

@@ -135,7 +135,8 @@ fn write_score_row<E>(
   add("{cells[first]},{cells[second]},{verdict_cells(verdict)}{role}\n")
 }
 
-// A plant that has no scored partner still gets a row, so that it can't be overlooked.
+// A plant that has no scored partner still gets a row, so that it can't be overlooked, unless it
+// has no role.
 pub fn write_partners<E>(
   names: [Text],
   pairs: Eligibility,
@@ -163,7 +164,7 @@ pub fn write_partners<E>(
   cells = names.map(name => name_cell(name))
   add("plant,rank,partner,relatedness,shared_markers,unscored_partners{role_heading(pairs)}\n")
   for plant, shortlist in shortlists {
-    if shortlist.partners.is_empty() {
+    if shortlist.partners.is_empty() and pairs.parents[plant].role is not none {
       role = role_cell(pairs, plant, none)
       add("{cells[plant]},{missing},,{missing},{missing},{shortlist.unscored}{role}\n")
     }

@@ -1,0 +1,29 @@
+// The file that says which plants may be seed or pollen parents.
+import io
+import ./eligibility { Role }
+import ./plants { InvalidInput }
+
+const header: List<Text> = ["plant", "role"]
+
+// Returns the role of each plant in `names`. One that isn't listed has none.
+pub fn read(take input: io.Reader, names: [Text]) -> List<Role?> {
+  var rows = plants.read_header(edit input, header), seen = Set<Text>()
+  var roles: List<Role?> = List.filled(names.size, none), numbers = Map<Text, Int>()
+  for plant, name in names { numbers[name] = plant }
+
+  while plants.next_row(edit input, edit rows) {
+    line = rows.line
+    [name, word] = rows.row else fail InvalidInput { line, problem: "expected a name and a role" }
+    plant = numbers.get(name)
+      else fail InvalidInput { line, problem: "there's no plant named {name}" }
+    if not seen.add(name) {
+      fail InvalidInput { line, problem: "there's already a role for {name}" }
+    }
+
+    if word == "none" { continue }
+    roles[plant] = Role.from_name(word)
+      else fail InvalidInput { line, problem: "expected seed, pollen, both or none" }
+  }
+
+  roles
+}
