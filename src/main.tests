@@ -2,6 +2,7 @@
 import exec { Script, ScriptStep }
 import io
 import server/scenarios { CommandResult, main_host, read_file, run_command, write_file }
+import ./trials { Trial }
 
 // A load of diploid plants with two markers each, which are packed in one byte.
 fn load(block: Int, plants: [u8]) -> List<u8> {
@@ -853,5 +854,128 @@ test "the help explains roles and ploidies" with scenarios {
     help = run_command("score --help").stdout.words().list().join(" ")
     expect help.contains("--roles FILE CSV with the header plant,role")
     expect help.contains("--ploidies LIST the allowed crosses, such as 4x2,2x2")
+  })
+}
+
+// Every seventh plant has no calls. As in a plantation, no record can be mistaken for a request.
+fn plants_of(trial: Trial) -> Text {
+  var text = "plant,ploidy,calls\n"
+  for n, (_, ploidy) in trial.plants {
+    calls = if n % 7 == 6 { ".." } else { "{n % 3}{n / 3 % 3}" }
+    text.add("p{n},{ploidy},{calls}\n")
+  }
+
+  text
+}
+
+// Writes the trial's roles, if it has any, and returns its options.
+fn options_for(trial: Trial) -> Text {
+  var text = "plant,role\n"
+  for n, (role, _) in trial.plants { text.add("p{n},{role?.name else "none"}\n") }
+  write_file("roles.csv", text)
+  role_option = if trial.has_roles { "--roles roles.csv" } else { "" }
+  if trial.crosses.is_empty() { role_option } else { "{role_option} --ploidies {trial.list()}" }
+}
+
+// Returns a row's two plants, whose names are in these columns.
+fn pair_in(row: Str, first: Int, second: Int) -> (Size, Size) {
+  numbers = row.split(',').map(cell => cell.trim_prefix("p").to_int() else 0)
+  (numbers[first], numbers[second])
+}
+
+fn plain_role(trial: Trial, plant: Size, other: Size) -> Str {
+  if not trial.can_pollinate(plant, other) { return "pollen" }
+  if trial.can_pollinate(other, plant) { "both" } else { "seed" }
+}
+
+test "the tables are those of a run on all pairs, less the pairs that aren't eligible" (
+  trial: Trial,
+  shape: u8,
+) with scenarios {
+  if not trial.eligibility().is_restricted { return }
+  in_garden(() => {
+    (input, count) = (plants_of(trial), trial.plants.size)
+    _ = run_command("score - --out all --helpers 1 --partners {count + 1}", input: input)
+    team =
+      "--block-size {1 + shape % 4} --max-blocks {2 + shape / 4 % 3} --helpers {1 + shape / 12 % 3}"
+    ran = run_command("score - --out out --partners 2 {team} {options_for(trial)}", input: input)
+
+    var scores = List<Text>(), unscored = List.filled(count, 0)
+    for row in rows_of("all/scores.csv")[1..] {
+      (a, b) = pair_in(row, 0, 1)
+      if not trial.is_pair(a, b) { continue }
+      scores.push("{row},{plain_role(trial, a, b)}")
+      if row.contains(",NA,") {
+        for plant in [a, b] { unscored[plant] += 1 }
+      }
+    }
+
+    var partners = List<Text>()
+    ranked = rows_of("all/partners.csv")[1..].filter(row => not row.contains(",NA,"))
+    for plant, (role, _) in trial.plants {
+      own = ranked.filter(
+        row => pair_in(row, 0, 2).0 == plant and trial.is_pair(plant, pair_in(row, 0, 2).1)
+      )
+      if own.is_empty() and (role is not none or not trial.has_roles) {
+        partners.push("p{plant},NA,,NA,NA,{unscored[plant]},NA")
+      }
+
+      for index, row in own.first_items(2) {
+        cells = row.split(',').list()[2..5].join(",")
+        own_role = plain_role(trial, plant, pair_in(row, 0, 2).1)
+        partners.push("p{plant},{index + 1},{cells},{unscored[plant]},{own_role}")
+      }
+    }
+
+    expect rows_of("out/scores.csv")[1..] == scores and rows_of("out/partners.csv")[1..] == partners
+    expect ran.exit_code == (if unscored.sum() == 0 { 0 } else { 1 }) and ran.stderr == ""
+    left_out = count * (count - 1) / 2 - scores.size
+    expect ran.stdout.ends_with("\n{left_out.with_noun("pair", "pairs")} not eligible\n")
+  })
+}
+
+// 20 tetraploids among 2,000 diploids, with 20 triploids that are never used.
+fn scattered(few: Role, many: Role, has_roles: Bool) -> Trial {
+  var trial = Trial { plants: [], has_roles, crosses: if has_roles { [] } else { [(4, 2)] } }
+  for n in 0..2040 {
+    trial.plants.push(match n % 102 {
+      40 => (few, 4)
+      77 => (none, 3)
+      else => (many, 2)
+    })
+  }
+
+  trial
+}
+
+test "20 parents scattered among 2,000 others have each block sent once" with scenarios {
+  in_garden(() => {
+    trial = each(
+      scattered(:seed, :pollen, true),
+      scattered(:pollen, :seed, true),
+      scattered(:both, :both, false),
+    )
+    ran = run_command("score - --out out --helpers 1 {options_for(trial)}", input: plants_of(trial))
+    expect ran.stdout.lines()[1] == "64 blocks, 64 loads, 4,040 bytes of plants sent"
+    expect rows_of("out/scores.csv").size == 1 + 40_000
+
+    // A triploid's record would be the only way for a 3 to go down the pipe.
+    sent = Exec.stdin_of(0)
+    expect usage_of(sent).loads == 64 and sent.count("compare") == 64 and not sent.has(3)
+  })
+}
+
+test "helpers share the eligible pairs, and take over from one that's slow or dead" with scenarios {
+  in_garden(() => {
+    trial = scattered(:seed, :pollen, true)
+    (input, options) = (plants_of(trial), options_for(trial))
+    _ = run_command("score - --out alone --helpers 1 {options}", input: input)
+    steps: List<ScriptStep> = [:stdout("ready\n"), :read_until("load"), :sleep(each(0s, 24h))]
+    Exec.register_once("/proc/self/exe", Script { steps })
+    _ = run_command("score - --out out --helpers 4 {options}", input: input)
+    expect [2, 3, 4].all(child => Exec.stdin_of(child).count("compare") >= 10)
+    for name in ["scores.csv", "partners.csv"] {
+      expect read_file("out/{name}") == read_file("alone/{name}")
+    }
   })
 }
