@@ -1,6 +1,7 @@
 // Which plants go in which blocks, and which tiles that leaves to compare.
-import ./blocks { Block, Count, Layout, Place, Plant, Tile }
+import ./blocks { Block, BlockLimit, Count, Layout, Place, Plant, Tile }
 import ./eligibility { Eligibility, Group }
+import ./routes
 
 pub type Placement {
   pub readonly layout: Layout,
@@ -16,12 +17,34 @@ pub spec fn Placement.is_in(self, tile: Tile, first: Plant, second: Plant) -> Bo
 
 // A route keeps the early blocks in place and passes the later ones by. So the plants with the most
 // mates come first, and each group stays together, wherever its plants are in the input.
-pub fn Placement.new(pairs: Eligibility, block_size: Count) -> Placement {
+pub fn Placement.new(pairs: Eligibility, block_size: Count, limit: BlockLimit) -> Placement {
   order = List
     .filled_by(pairs.parents.size, plant => Plant(plant))
     .filter(plant => not pairs.is_restricted or pairs.is_in_a_pair(plant))
     .sorted_by(plant => (-pairs.mates_of(plant).size, pairs.groups[plant]))
-  Placement.in_order(order, pairs.parents.size, block_size)
+  var best = Placement.in_order(order, pairs.parents.size, block_size)
+
+  // A group that's cut by the end of a band may need its mates loaded twice, where once would do.
+  for group in order.chunks_by(plant => pairs.groups[plant]) {
+    moved = best.at_next_band(best.place_of(group[0]), limit) else continue
+    if moved.load_count(pairs, limit) < best.load_count(pairs, limit) { best = moved }
+  }
+
+  best
+}
+
+// Moves the plants from `start` on to the beginning of a band. The last plants fill the gap, so the
+// blocks stay full. Returns none if they begin a band already, or there's no later one.
+fn Placement.at_next_band(self, start: Place, limit: BlockLimit) -> Placement? {
+  gap = (-start).floor_mod(try (limit - 1).checked_mul(@layout.block_size))
+  end = @order.size - gap
+  if gap == 0 or end <= start { return none }
+  order = @order[..start] + @order[end..] + @order[start..end]
+  Placement.in_order(order, @places.size, @layout.block_size)
+}
+
+fn Placement.load_count(self, pairs: Eligibility, limit: BlockLimit) -> Size {
+  routes.load_count(@tiles(pairs), limit)
 }
 
 fn Placement.in_order(take order: List<Plant>, plant_count: Size, block_size: Count) -> Placement {

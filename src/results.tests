@@ -14,7 +14,7 @@ test "each pair gets its own answer or its tile's failure, in whatever order the
   settled.settle(Tile { low: 0, high: 0 }, :scored(scores.add([close])))
 
   var seen = List<(Plant, Plant, Verdict)>()
-  placed = Placement.new(Eligibility.new([2, 2, 2, 2], none, none), 2)
+  placed = Placement.new(Eligibility.new([2, 2, 2, 2], none, none), 2, 2)
   results = Results { placement: placed, ledger: settled, scores }
   var strips = Strips.new(results, 1)
   for first in 0..4 {

@@ -37,6 +37,17 @@ pub fn band_size(tiles: [Tile], limit: BlockLimit) -> Size {
   min(limit - 1, heights.values().max() else 0)
 }
 
+// Returns how many loads the plan takes, if each route loads each of its blocks once.
+pub fn load_count(tiles: [Tile], limit: BlockLimit) -> Size {
+  var loads = Set<(Int, Block)>()
+  for tile in tiles {
+    band = tile.low / (limit - 1)
+    loads.extend([(band, tile.low), (band, tile.high)])
+  }
+
+  loads.size
+}
+
 // Returns the block that the route needs last, or never. This is Belady's rule, which leads to the
 // fewest loads for a given route.
 pub fn needed_last(take candidates: List<Block>, route: Route) -> Block {
@@ -68,6 +79,7 @@ test "only the given tiles are planned, and a band with none has no route" {
   expect plan(tiles, 3).map(route => route.reversed().map(tile => (tile.low, tile.high)))
     == [[(4, 6)], [(0, 1), (0, 7), (1, 7), (1, 5)]]
   expect band_size(tiles, 2) == 1 and band_size(tiles, 100) == 2
+  expect load_count(tiles, 3) == 6
 }
 
 test "the block to drop is the one that's needed last, or never" {

@@ -76,7 +76,7 @@ pub fn run(
   claim never uses Children.set_time_limit except [Runner.end_overdue]
   claim before Children<Helper>.add(_, _, _, limit, _) { limit == forever }
 
-  placed = Placement.new(pairs, options.block_size)
+  placed = Placement.new(pairs, options.block_size, options.max_blocks)
   var runner = Runner {
     options,
     plants: candidates,

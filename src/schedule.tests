@@ -1,3 +1,9 @@
+import random
+import ./eligibility { Eligibility }
+import ./genotype { Ploidy }
+import ./placement { Placement }
+import ./trials { ploidies_of }
+
 // A helper as it sees itself, which checks each request against what it really holds.
 type FakeHelper {
   is_running: Bool = false,
@@ -162,6 +168,45 @@ test "helpers share one block's tiles evenly, whatever their limit" {
 
   expect answered.all(count => count * helper_count <= answered.sum() * 3 / 2)
   expect team.loads == 63 + helper_count
+}
+
+// Returns one helper's loads for so many plants of ploidies 2, 3 and so on, in any order.
+fn loads_for(counts: [Size], list: Str, limit: BlockLimit) -> Int {
+  var ploidies = List<Ploidy>(), rng = random.new(1)
+  for index, count in counts { ploidies.grow_by(count, Ploidy(2 + index)) }
+  rng.shuffle(edit ploidies)
+  pairs = Eligibility.new(ploidies, none, ploidies_of(list))
+  var team = Team.for_tiles(Placement.new(pairs, 32, limit).tiles(pairs), 1, limit)
+  team.finish()
+  team.loads
+}
+
+test "where few plants meet many, hardly any block is loaded twice" {
+  (counts, list, limit, extra): ([Size; 4], Str, Int, Int) = each(
+    ([2000, 0, 96, 0], "4x2", 4, 0),
+    ([2000, 40, 40, 0], "4x2,2x3,4x4", 4, 0),
+    ([1000, 900, 60, 60], "4x2,5x3", 4, 3),
+    ([1000, 900, 20, 90], "4x2,5x3", 4, 4),
+    ([1000, 900, 20, 20], "4x2,5x3", 2, 2),
+  )
+
+  expect loads_for(counts, list, limit) <= counts.sum().ceil_div(32) + extra
+}
+
+test "for large groups, loads stay near the fewest that the eligible pairs need" {
+  (counts, list, pair_count): ([Size; 3], Str, Int) = each(
+    ([2000, 0, 480], "4x2", 2000 * 480),
+    ([1000, 0, 1000], "4x2", 1000 * 1000),
+    ([1000, 0, 1000], "4x2,2x2", 1000 * 1000 + 1000 * 999 / 2),
+    ([1000, 2000, 1000], "4x2,3x3", 1000 * 1000 + 2000 * 1999 / 2),
+    ([800, 800, 800], "4x2,4x3,3x2", 3 * 800 * 800),
+  )
+
+  // A block that's loaded meets at most limit - 1 others, and a tile has at most 32 * 32 pairs.
+  // That bound leaves out loading the bands themselves, which is a tenth more for 1,000 by 1,000.
+  limit = each(2, 4)
+  fewest = pair_count.ceil_div(32 * 32 * (limit - 1))
+  expect loads_for(counts, list, limit) <= fewest * 120 / 100
 }
 
 test "an answer that wasn't asked for is refused, and settles nothing" {
