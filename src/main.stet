@@ -115,6 +115,25 @@ fn fill_folder(
     team.patience == options.patience and team.timeout == options.timeout
   }
 
+  // The same pairs are compared and written. They follow from the input and the user's options.
+  claim before Eligibility.new(ploidies, listed, allowed) {
+    allowed == options.ploidies
+      and (any Plants.read(_, _) returned input_plants { ploidies == input_plants.ploidies })
+      and if listed is some(given) {
+        any read_roles(_, _) returned read { read == given }
+      } else {
+        options.roles is none
+      }
+  }
+
+  claim before runner.run(_, _, chosen, _) {
+    last Eligibility.new(_, _, _) returned made and identical(made, chosen)
+  }
+
+  claim before tables.write_scores(_, chosen, _, _, _, _) {
+    last Eligibility.new(_, _, _) returned made and identical(made, chosen)
+  }
+
   // The tables follow the user's options, and the partners are those that were ranked.
   claim before tables.write_scores(_, _, _, min_shared, partner_count, _) {
     partner_count == options.partners

@@ -19,7 +19,15 @@ pub fn plan(tiles: [Tile], limit: BlockLimit) -> List<Route> {
 
   width = limit - 1
   ordered = tiles.sorted_by(tile => sort_key(tile, width))
-  ordered.chunks_by(tile => tile.low / width).map(route => copy route)
+  var routes = List<Route>()
+  for done, tile in ordered {
+    invariant every earlier in ordered[..done] { covers(routes, earlier) }
+
+    if done == 0 or ordered[done - 1].low / width != tile.low / width { routes.push([]) }
+    routes[routes.size - 1].push(tile)
+  }
+
+  routes
 }
 
 // A route begins with the tiles inside its band. It then goes from the last block back toward the

@@ -56,11 +56,16 @@ pub fn run(
     every first: Plant {
       every second: Plant {
         if pairs.is_eligible(first, second) {
-          any tile, _ in result.0.ledger.outcomes { result.0.placement.is_in(tile, first, second) }
+          result.0.placement.tile_at(first, second) is some(tile)
+            and result.0.ledger.is_settled(tile)
         }
       }
     }
   }
+
+  // A plant that needn't be compared is in no block, and so is never sent.
+  claim before Runner.send(sender, _, _) { sender.placement.is_for(pairs) }
+  claim never uses Link.queue_records except [Runner.send]
 
   // A helper is sent only what the schedule has just chosen for it.
   claim before Runner.send(_, helper, step) {
@@ -164,6 +169,15 @@ fn Runner.start(edit self, helper: Helper) {
 }
 
 fn Runner.send(edit self, helper: Helper, step: Step) {
+  // Only a load sends records, and each is that of a plant in its block.
+  spec placed = old @placement
+  spec size = old @plants.record_bytes
+  claim before Link.queue_records(_, offset, count) {
+    step is :load(block)
+      and count == size
+      and any plant in placed.order { offset == plant * size and placed.block_at(plant) == block }
+  }
+
   // If the helper is being stopped, the schedule takes this request back when it exits.
   edit pipes = @links.get(helper) else return
   match step {
