@@ -27,13 +27,7 @@ pub fn all_tiles(block_count: Size) -> List<Tile> {
       if tile.low < low and tile.high < block_count { tiles.has(tile) }
     }
 
-    for high in low..block_count {
-      invariant every tile: Tile {
-        if tile.high < block_count and (tile.low, tile.high) < (low, high) { tiles.has(tile) }
-      }
-
-      tiles.push(Tile { low, high })
-    }
+    for high in low..block_count { tiles.push(Tile { low, high }) }
   }
 
   tiles

@@ -156,8 +156,6 @@ fn mates_for(parent: Parent, parents: [Parent], allowed: Ploidies?) -> List<Plan
 
   var mates = List<Plant>()
   for plant, other in parents {
-    invariant are_mates(mates, parent, parents[..plant], allowed)
-
     if role_in_cross(parent, other, allowed) is not none { mates.push(plant) }
   }
 

@@ -97,17 +97,7 @@ fn Placement.in_order(take order: List<Plant>, plant_count: Size, block_size: Co
   claim result.order == order and result.layout.block_size == block_size
 
   var places: List<Place?> = List.filled(plant_count, none)
-  for place, plant in order {
-    invariant every other, found in places {
-      if found is some(own) { order.get(own) == other }
-    }
-
-    invariant every earlier in 0..place {
-      places.get(order[earlier]) is some(some(own)) and own == earlier
-    }
-
-    places[plant] = place
-  }
+  for place, plant in order { places[plant] = place }
 
   Placement { layout: Layout { plant_count: order.size, block_size }, order, places }
 }
@@ -166,7 +156,6 @@ pub fn Placement.tiles(self, pairs: Eligibility) -> List<Tile> {
     mates = @blocks_to_meet(low, pairs).keys()
     for at, high in mates {
       invariant every tile in earlier { tiles.has(tile) }
-      invariant every tile in tiles { @have_a_pair(pairs, tile.low, tile.high) }
       invariant every done in mates[..at] {
         if done >= low { tiles.has(Tile { low, high: done }) }
       }
