@@ -20,8 +20,8 @@
 9. The minimum depends only on `--min-shared` and the number of markers, and never on blocks or
    helpers.
 10. A pair's score is the same as in a run on all pairs.
-11. With `--roles` or `--ploidies`, a plant that's in no eligible pair is never sent to a helper, the
-    others fill as few blocks as possible, and a tile with no eligible pair is never compared.
+11. With `--roles` or `--ploidies`, a plant that's in no eligible pair is never sent to a helper,
+    the others fill as few blocks as possible, and a tile with no eligible pair is never compared.
 12. A pair that isn't eligible is no failure, even if a helper is lost. It never counts as unscored
     or below the minimum, and never changes the exit code.
 
@@ -40,8 +40,8 @@
   and can't be blank or span lines: a line feed or a carriage return is refused, even in quotes.
 - Rows follow the input's order. Scores are rounded to six places, with halves going to the even
   digit, and partners with the same rounded score are listed in the input's order.
-- A plant with no scored partner has one row in partners.csv, with `NA` for its rank, unless its role
-  is `none`.
+- A plant with no scored partner has one row in partners.csv, with `NA` for its rank, unless its
+  role is `none`.
 - A failed tile fails all of its eligible pairs, with the way that its last helper was lost.
 - A helper that fails to start three times in a row isn't started again. If that leaves none, the
   tables are still written, and the remaining pairs say so.

@@ -1,9 +1,9 @@
 # Every Pair of Parents
 
-`parents` gives every pair of candidate banana parents a relatedness score, and lists each plant's
-least related partners. It's for marker data that doesn't fit in memory: helper processes hold a few
-blocks of plants each, and `parents` plans which ones, so that little has to be sent twice. It runs
-on Linux.
+`parents` gives every pair of candidate banana parents a relatedness score, or just the pairs that
+can be crossed, and lists each plant's least related partners. It's for marker data that doesn't fit
+in memory: helper processes hold a few blocks of plants each, and `parents` plans which ones, so
+that little has to be sent twice. It runs on Linux.
 
 ## Running it
 Build it with `stet build -o tmp/parents`, and then:
@@ -42,13 +42,15 @@ That's a rule of thumb, and a poor sample just above it still has less certain s
 `--min-shared` replaces it, with a higher or a lower number. If any pairs have `too few shared
 markers`, the summary's third line counts them, as in `2 pairs below --min-shared 3`.
 
-The exit code is 0 if every pair has a score, 1 if the tables have some pairs without one, and 2 if
-the run failed. If only the closing summary can't be printed, the tables are there, and it's 101, or
-141 for a closed pipe.
+The exit code is 0 if every pair in the tables has a score, 1 if some have none, and 2 if the run
+failed. If only the closing summary can't be printed, the tables are there, and it's 101, or 141 for
+a closed pipe.
 
 | Option | Default | |
 |-|-|-|
 | `--partners N` | 5 | How many partners to list for each plant |
+| `--roles FILE` | every plant is `both` | Which plants may be seed or pollen parents |
+| `--ploidies LIST` | any | The allowed crosses, such as `4x2,2x2` |
 | `--min-shared N` | a quarter of the markers, up to 1,000 | The fewest shared markers that give a score |
 | `--helpers N` | one for each CPU | How many helpers to run |
 | `--max-blocks N` | 4 | How many blocks a helper may hold |
@@ -59,9 +61,41 @@ the run failed. If only the closing summary can't be printed, the tables are the
 
 A helper needs about max-blocks × block-size × markers / 2 bytes, which is 64 MB for a million
 markers. Scratch files in `$TMPDIR`, or else /var/tmp, take half a byte for each call and 12 bytes
-for each pair. On four cores, 1,000 plants of a million markers took 15 s, with no process over
-65 MB, and 20,000 plants of 2,000 markers took 37 s, with none over 31 MB. The partners are
-ranked in memory, so listing all of them is costly: for 4,000 plants it took 28 s and 394 MB.
+for each pair that's compared. On four cores, 1,000 plants of a million markers took 15 s, with no
+process over 65 MB, and 20,000 plants of 2,000 markers took 37 s, with none over 33 MB. The partners
+are ranked in memory, so listing all of them is costly: for 4,000 plants it took 28 s and 394 MB.
+
+## Scoring only the crosses that can be made
+These two options work alone or together.
+- `--roles FILE` is CSV with the header `plant,role`, and is read like the plants' file. A role is
+  `seed`, `pollen`, `both` or `none`, and an unlisted plant is `none`.
+- `--ploidies 4x2,2x2` lists the allowed crosses: the seed parent's ploidy, `x`, and the pollen
+  parent's, each from 1 to 9.
+
+Two different plants are an *eligible* pair if one can be the seed parent and the other the pollen
+parent, with their ploidies allowed that way round. Without either option, every pair is. For the
+plants above, `--ploidies 3x2` gives:
+
+    ==> scores.csv <==
+    plant_a,plant_b,relatedness,shared_markers,failure,role
+    Calcutta 4,Mbwazirume,1.000000,1,,pollen
+    Pisang Lilin,Mbwazirume,NA,0,too few shared markers,pollen
+
+    ==> partners.csv <==
+    plant,rank,partner,relatedness,shared_markers,unscored_partners,role
+    Calcutta 4,1,Mbwazirume,1.000000,1,0,pollen
+    Pisang Lilin,NA,,NA,NA,1,NA
+    Mbwazirume,1,Calcutta 4,1.000000,1,1,seed
+
+With either option, the tables have only eligible pairs, and a last column that says what the row's
+first plant can be in that pair: `seed`, `pollen` or `both`, or `NA` if there's no partner. A `none`
+plant has no rows. The other pairs are never failures, and the summary's last line counts them, as
+in `1 pair not eligible`. A mistake in either option stops the run with exit code 2.
+
+The work shrinks too, and the input needn't be sorted. 20 seed parents scattered among 2,000 pollen
+parents take 64 loads on one helper, where all their pairs take 694. Writing the tables can take
+more memory, since each *group* of plants with the same possible partners is followed separately:
+20,000 plants in a mix of three roles and three ploidies took 73 MB.
 
 ## How the work is planned
 A *tile* is all the pairs between two blocks, or within one. A helper with room for c blocks keeps
@@ -72,8 +106,13 @@ can be started. Its last attempt is kept for a helper that has finished some com
 another is running that has, or still may. So if there's memory for only some of the helpers, those
 do the work, and the rest wait.
 
-In src/, `routes`, `backlog`, `holdings`, `ledger` and `schedule` make those decisions without any
-input or output. `runner` and `link` handle the processes and pipes.
+With `--roles` or `--ploidies`, only the plants of eligible pairs go into blocks, and only the tiles
+that have such a pair are compared. The groups with the most possible partners come first, so theirs
+are the blocks that stay in place. Where it saves loads, a group is moved along so that it begins a
+new set of c − 1 blocks, and other plants fill the gap.
+
+In src/, `placement`, `routes`, `backlog`, `holdings`, `ledger` and `schedule` make those decisions
+without any input or output. `runner` and `link` handle the processes and pipes.
 
 ## Writing a helper
 A helper is started as `PROGRAM helper --max-blocks N`, and can't be kept in `$TMPDIR` or /var/tmp.
@@ -88,7 +127,8 @@ It prints `ready`, and then answers each request on its standard input with one 
 A record is a byte for the ploidy, and then two calls to a byte, with the earlier in the low four
 bits. 15 means no call, and also pads the last byte. A pair's word is `MILLIONTHS:SHARED_MARKERS`,
 or `-` if no markers are shared. Pairs are ordered by A's plant and then B's. If A is B, each plant
-is paired only with later ones.
+is paired only with later ones. With `--roles` or `--ploidies`, blocks don't follow the input's
+order, so a pair's score mustn't depend on which plant comes first.
 
 Whoever chooses a helper answers for it. Its word is taken, with no recomputing and no checksum, so
 if it answers `0:1` for plants that share no marker, or says `loaded` early, it's believed.
@@ -110,25 +150,33 @@ Proved of the scores:
   order of two plants doesn't matter, and clones score 1 however many of their calls are missing.
 - Its answer has each pair's own score, at the position where the scheduler looks for that pair.
 
+Proved of the eligible pairs:
+- They follow the rule above, for the roles and ploidies that were read, and so does what each plant
+  can be in its pair. Without either option, they're all the pairs.
+- With either option, the blocks have each plant that's in an eligible pair once, and no other, and
+  only the last block may be short. Only those plants' records are queued for a helper.
+- Every eligible pair is in one of the tiles that the schedule is given, and with either option each
+  of those tiles has such a pair. That it asks for no other tile is only tested.
+
 Proved of the tables:
-- Every pair gets exactly one row of scores.csv, in the input's order. That row is given its tile's
-  failure, or else the answer that's stored for that pair, which is a score just if the pair shares
-  at least the minimum. This supposes that the scratch file doesn't change while it's read.
+- Every eligible pair gets exactly one row of scores.csv, in the input's order, and no other pair
+  gets one. That row is given its tile's failure, or else the answer that's stored for that pair,
+  which is a score just if the pair shares at least the minimum. This supposes that the scratch file
+  doesn't change while it's read.
 - That minimum is `--min-shared`, or else the default above, whatever the blocks and helpers.
   Counting the input's markers is only tested.
 - A missing score is still missing after it's encoded for the scratch file and decoded. A pair
   without a score is formatted as `NA`, and isn't ranked.
-- Each plant's partners are chosen from all the other plants, by those same scores. They're the
-  lowest, in order, with ties in the input's order. There are `--partners` of them unless fewer have
-  a score, none that's left out is lower, and `unscored_partners` counts the pairs without one. Each
-  gets one row of partners.csv, with its rank.
+- Each plant's partners are chosen from just the plants that make an eligible pair with it, by those
+  same scores. They're the lowest, in order, with ties in the input's order. There are `--partners`
+  of them unless fewer have a score, none that's left out is lower, and `unscored_partners` counts
+  the eligible pairs without one. Each gets one row of partners.csv, with its rank.
 - No plant's name has a line feed or a carriage return in it.
 - These proofs stop at the values that a row is made from. Its text is only tested, apart from `NA`.
 
 Proved of the helpers' work:
-- When the scheduling finishes, every tile has an outcome, which is its scores or a failure, in
-  whatever order helpers answer, stall or die. An outcome is never replaced, and every pair belongs
-  to one of those tiles.
+- When the scheduling finishes, every tile that it was given has an outcome, which is its scores or
+  a failure, in whatever order helpers answer, stall or die. An outcome is never replaced.
 - A tile gets scores only from the answer to a comparison that was asked for. It fails only after
   three helpers were lost on it, or the schedule has given up starting any. When it gives up, and
   which helper gets a tile's last attempt, are only tested.
@@ -152,11 +200,15 @@ exceed its limit, or to compare a block that it lacks. Nothing checks a `--helpe
 arithmetic.
 
 Only tested:
-- Reading the CSV, sending each block's own records, and that the scratch files give back what was
-  written. Whole runs of the built program are compared with an exact plain version.
-- The row of a plant that has no scored partner, the summary and the exit code.
+- Reading the plants, the roles and the list of ploidies, sending each block's own records, and that
+  the scratch files give back what was written. Whole runs of the built program are compared with an
+  exact plain version, and runs with roles or ploidies with a run on all pairs.
+- The row of a plant that has no scored partner, the `role` column, the summary and the exit code.
 - That every run ends, and that the others finish the work of a helper that stalls, dies or babbles.
 - That healthy helpers' loads are within 15% of a lower bound, for 60 blocks, 1 or 4 helpers and
   limits of 2, 4 and 8. For 4 and 8, they're also counted on the pipes of a whole run.
+- That 20 parents among 2,000 have each block sent once, and that one helper's loads are within 20%
+  of a lower bound for five mixes of large groups. The order of the groups is a rule of thumb, so
+  some mixes take more loads than the best order would.
 - That the tables appear whole and together and replace nothing, despite kills, power cuts and
   failing disks, and that no helper outlives the run.

@@ -27,8 +27,9 @@ type Subcommand =
 data ScoreOptions {
   out: cli.File,        // a new folder, for scores.csv and partners.csv
   partners: Count = 5,  // how many partners to list for each plant
-  // CSV with the header plant,role, where a role is seed, pollen, both or
-  // none, as for an unlisted plant (without this, every plant is both)
+  // CSV with the header plant,role, which gives plants the role seed,
+  // pollen, both or none. An unlisted plant is none, and without this
+  // option every plant is both
   roles: cli.FileOrDash?,
   // the allowed crosses, such as 4x2,2x2: the seed parent's ploidy,
   // x, and the pollen parent's (by default any are allowed)

@@ -52,7 +52,7 @@ def plain_role(first, second, roles, crosses):
 
 
 def check(folder, plants, recompute_every, options=(), min_shared=None, roles=None, crosses=None):
-    """Checks that each eligible pair has one row, that some rows are right, and all the partners."""
+    """Checks that each eligible pair has one row, that some rows are right, and all partners."""
     text = "plant,ploidy,calls\n" + "".join("%s,%d,%s\n" % plant for plant in plants)
     command = [os.environ["PROGRAM"], "score", "-", "--out", folder, *options]
     if min_shared is None:
