@@ -1,14 +1,18 @@
 # Notes
 
 ## Open questions
-- If the input has just one plant and neither `--roles` nor `--ploidies` is given, should that plant
-  be sent to a helper? It's in no pair, which says no, but a run without those options is to stay as
-  it was, which says yes. For now it's sent, and the summary says `1 block, 1 load`.
+- What should `--mean` give a plant if some of its eligible pairs have no score? The ticket divides
+  by the number of eligible pairs, which would read each missing score as zero, against rule 2: a
+  failed sample would get 0.000000 and be named the least related. So for now the mean is over the
+  pairs that have a score, and is `NA` if none has. It can then rest on few pairs, which
+  `unscored_partners` shows and the summary doesn't. The other choice is `NA` if any score is
+  missing, but then one failed sample would take away the mean of every plant it's paired with.
 
 ## Rules that must always hold
 1. Every eligible pair has exactly one score or one stated failure, whatever the helpers do, and no
    other pair appears in either table.
-2. A missing score is never read as zero, and never makes a plant a least related partner.
+2. A missing score is never read as zero, never makes a plant a least related partner, and never
+   counts toward a mean.
 3. No helper is asked to hold more blocks than its limit.
 4. A comparison is requested only after that helper has confirmed that both blocks are loaded.
 5. A helper that slows down or dies holds up no pair for good, and changes no score.
@@ -24,6 +28,11 @@
     the others fill as few blocks as possible, and a tile with no eligible pair is never compared.
 12. A pair that isn't eligible is no failure, even if a helper is lost. It never counts as unscored
     or below the minimum, and never changes the exit code.
+13. A plant's mean depends only on its scores in scores.csv. So it's the same however the input is
+    sorted, and whatever `--block-size` and `--partners` are. (If a tile fails, the blocks decide
+    which scores are lost with it.)
+14. `--mean` changes no score, no choice or order of partners and no exit code, and asks nothing
+    more of the helpers.
 
 ## Other rules
 - Two different plants are an eligible pair if one can be the seed parent and the other the pollen
@@ -42,6 +51,8 @@
   digit, and partners with the same rounded score are listed in the input's order.
 - A plant with no scored partner has one row in partners.csv, with `NA` for its rank, unless its
   role is `none`.
+- The one plant of a one-plant input is still sent to a helper, unless `--roles` or `--ploidies` is
+  given, so the summary says `1 block, 1 load`.
 - A failed tile fails all of its eligible pairs, with the way that its last helper was lost.
 - A helper that fails to start three times in a row isn't started again. If that leaves none, the
   tables are still written, and the remaining pairs say so.
