@@ -1,6 +1,6 @@
-// One plant's least related partners.
+// One plant's least related partners, and its mean relatedness to all of its partners.
 import ./blocks { Count, Plant }
-import ./genotype { Similarity }
+import ./genotype { Score, Similarity }
 import ./results { Verdict }
 
 pub data Partner { plant: Plant, similarity: Similarity }
@@ -21,6 +21,8 @@ pub type Shortlist {
   pub readonly max_size: Count,
   pub readonly partners: List<Partner> = [],
   pub readonly unscored: Int = 0,
+  scored: Int = 0,
+  score_sum: Int = 0,  // This includes the scores that the list has no room for.
   pub readonly offered: ProofOnly<List<Offer>> = proof_only([]),
 }
   // Every pair without a score is counted, and the others fill the list as far as they can.
@@ -83,10 +85,18 @@ pub fn Shortlist.offer(edit self, plant: Plant, verdict: Verdict) {
     return
   }
 
+  @scored += 1
+  @score_sum += similarity.score
   rank = @partners.partition_point(partner => partner.similarity.score <= similarity.score)
   if rank >= @max_size { return }
   @partners.insert(rank, Partner { plant, similarity })
   @partners.truncate(@max_size)
+}
+
+// Dividing by every pair that was offered would read each missing score as zero.
+pub fn Shortlist.mean(self) -> Score? {
+  if @scored == 0 { return none }
+  @score_sum.mul_div(1, @scored, :half_even) else panic("a mean is at most its sum")
 }
 
 test "matches a stable sort of the pairs that have scores" (scores: List<u8?>, room: u8) {
