@@ -27,6 +27,9 @@ type Subcommand =
 data ScoreOptions {
   out: cli.File,        // a new folder, for scores.csv and partners.csv
   partners: Count = 5,  // how many partners to list for each plant
+  // add to partners.csv each plant's mean relatedness, over its
+  // eligible pairs that have a score
+  mean: Bool,
   // CSV with the header plant,role, which gives plants the role seed,
   // pollen, both or none. An unlisted plant is none, and without this
   // option every plant is both
@@ -141,7 +144,7 @@ fn fill_folder(
       and if options.min_shared is some(given) { min_shared == given }
   }
 
-  claim before tables.write_partners(_, _, shortlists, _) {
+  claim before tables.write_partners(_, _, shortlists, _, _) {
     any tables.write_scores(_, _, _, _, _, _) returned totals {
       identical(totals.shortlists, shortlists)
     }
@@ -180,7 +183,7 @@ fn fill_folder(
 
   folder.add_file(
     "partners.csv",
-    add => tables.write_partners(candidates.names, pairs, totals.shortlists, add),
+    add => tables.write_partners(candidates.names, pairs, totals.shortlists, options.mean, add),
   )
 
   all_pairs = candidates.names.size * (candidates.names.size - 1) / 2

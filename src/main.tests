@@ -979,3 +979,49 @@ test "helpers share the eligible pairs, and take over from one that's slow or de
     }
   })
 }
+
+test "--mean adds a last column to partners.csv" with scenarios {
+  in_garden(() => {
+    expect score_mixed("--ploidies 4x2 --partners 1 --mean").exit_code == 0
+    expect rows_of("out/partners.csv") == [
+      "plant,rank,partner,relatedness,shared_markers,unscored_partners,role,mean_relatedness",
+      "A,1,B,0.000000,4,0,seed,0.437500",
+      "B,1,A,0.000000,4,0,pollen,0.500000",
+      "C,NA,,NA,NA,0,NA,NA",
+      "D,1,E,0.125000,4,0,pollen,0.500000",
+      "E,1,D,0.125000,4,0,seed,0.562500",
+    ]
+  })
+}
+
+test "a failed sample has no mean, and lowers no other plant's" with scenarios {
+  in_garden(() => {
+    ran = run_command("score - --out out --mean", input: with_failed_sample)
+    expect ran.exit_code == 1
+    expect rows_of("out/partners.csv") == [
+      "plant,rank,partner,relatedness,shared_markers,unscored_partners,mean_relatedness",
+      "A,1,B,0.916667,12,1,0.916667",
+      "B,1,A,0.916667,12,1,0.916667",
+      "C,NA,,NA,NA,2,NA",
+    ]
+  })
+}
+
+test "a pair that was lost with a helper is left out of its plants' means" with scenarios {
+  in_garden(() => {
+    team = "--helpers 2 --block-size 2 --max-blocks 3"
+    ran = simulate(
+      only: [:process_crash],
+      replay: "crash(Stdin.read_into, 1), crash(Stdin.read_into, 2), crash(Stdin.read_into, 3)",
+      () => run_command("score plants.csv --out out {team} --partners 1 --mean"),
+    )
+
+    expect ran.exit_code == 1
+    expect rows_of("out/partners.csv")[1..] == [
+      "Calcutta 4,1,Mbwazirume,0.666667,3,1,0.802084",
+      "Pisang Lilin,1,1201K-1,0.312500,4,1,0.322916",
+      "Mbwazirume,1,Pisang Lilin,0.333333,3,0,0.583333",
+      "1201K-1,1,Pisang Lilin,0.312500,4,0,0.666667",
+    ]
+  })
+}

@@ -5,7 +5,7 @@ import csv
 import io
 import ./blocks { Count, Plant }
 import ./eligibility { Eligibility }
-import ./genotype { MarkerCount, Similarity, max_score }
+import ./genotype { MarkerCount, Score, Similarity, max_score }
 import ./partners { Partner, Shortlist }
 import ./results { Results, Strips, Verdict }
 
@@ -141,6 +141,7 @@ pub fn write_partners<E>(
   names: [Text],
   pairs: Eligibility,
   shortlists: [Shortlist],
+  with_mean: Bool,
   add: fn([u8]) fails E,
 ) {
   // Each plant's shortlist is written whole, once, and in order.
@@ -152,25 +153,27 @@ pub fn write_partners<E>(
     }
   } except [add]
 
-  claim before write_partner_row(_, plant, rank, partner, unscored, _, _) {
+  claim before write_partner_row(_, plant, rank, partner, unscored, _, _, _) {
     shortlists.get(plant) is some(shortlist)
       and shortlist.partners.get(rank - 1) == partner
       and unscored == shortlist.unscored
-      and every write_partner_row(_, a, b, _, _, _, _) returned _ {
+      and every write_partner_row(_, a, b, _, _, _, _, _) returned _ {
         a < plant or (a == plant and b < rank)
       }
   } except [add]
 
   cells = names.map(name => name_cell(name))
-  add("plant,rank,partner,relatedness,shared_markers,unscored_partners{role_heading(pairs)}\n")
+  last_headings = "{role_heading(pairs)}{mean_heading(with_mean)}"
+  add("plant,rank,partner,relatedness,shared_markers,unscored_partners{last_headings}\n")
   for plant, shortlist in shortlists {
+    mean = mean_cell(with_mean, shortlist.mean())
     if shortlist.partners.is_empty() and pairs.parents[plant].role is not none {
       role = role_cell(pairs, plant, none)
-      add("{cells[plant]},{missing},,{missing},{missing},{shortlist.unscored}{role}\n")
+      add("{cells[plant]},{missing},,{missing},{missing},{shortlist.unscored}{role}{mean}\n")
     }
 
     for index, partner in shortlist.partners {
-      write_partner_row(cells, plant, index + 1, partner, shortlist.unscored, pairs, add)
+      write_partner_row(cells, plant, index + 1, partner, shortlist.unscored, pairs, mean, add)
     }
   }
 }
@@ -182,10 +185,11 @@ fn write_partner_row<E>(
   partner: Partner,
   unscored: Int,
   pairs: Eligibility,
+  mean: Str,
   add: fn([u8]) fails E,
 ) {
   ranked = "{rank},{cells[partner.plant]},{similarity_cells(partner.similarity)}"
-  add("{cells[plant]},{ranked},{unscored}{role_cell(pairs, plant, partner.plant)}\n")
+  add("{cells[plant]},{ranked},{unscored}{role_cell(pairs, plant, partner.plant)}{mean}\n")
 }
 
 // A run on all pairs has no column for roles, so these include the comma before it.
@@ -198,6 +202,17 @@ fn role_cell(pairs: Eligibility, plant: Plant, partner: Plant?) -> Text {
   other = partner else return ",{missing}"
   role = pairs.role(plant, other) else panic("only an eligible pair gets a row")
   ",{role.name}"
+}
+
+// These include the comma too, since only a run with --mean has their column.
+fn mean_heading(with_mean: Bool) -> Str {
+  if with_mean { ",mean_relatedness" } else { "" }
+}
+
+fn mean_cell(with_mean: Bool, mean: Score?) -> Text {
+  if not with_mean { return "" }
+  score = mean else return ",{missing}"
+  ",{score_text(score)}"
 }
 
 // Names are the only cells that may need quotes.
@@ -219,9 +234,10 @@ fn verdict_cells(verdict: Verdict) -> Text {
 }
 
 fn similarity_cells(similarity: Similarity) -> Text {
-  score = similarity.score
-  "{score / max_score}.{(score % max_score).zero_pad(6)},{similarity.shared_markers}"
+  "{score_text(similarity.score)},{similarity.shared_markers}"
 }
+
+fn score_text(score: Score) -> Text { "{score / max_score}.{(score % max_score).zero_pad(6)}" }
 
 expect verdict_cells(:scored(Similarity { score: 0, shared_markers: 7 })) == "0.000000,7,"
 expect verdict_cells(:scored(Similarity { score: 1_000_000, shared_markers: 7 })) == "1.000000,7,"
@@ -239,7 +255,7 @@ test "every plant is in the partners' table, even one without a score" {
   first.offer(1, :scored(Similarity { score: 50_000, shared_markers: 9 }))
   second.offer(0, :failed(:died))
   pairs = Eligibility.new([2, 2], none, none)
-  write_partners(["a", `b, "wild"`], pairs, [first, second], row => written.extend(row))
+  write_partners(["a", `b, "wild"`], pairs, [first, second], false, row => written.extend(row))
   expect written.utf8_lossy().lines()[1..]
     == [`a,1,"b, ""wild""",0.050000,9,0`, `"b, ""wild""",NA,,NA,NA,1`]
 }
