@@ -10,8 +10,9 @@ import tasks
 import unix
 import ./blocks { BlockLimit, Count }
 import ./eligibility { Eligibility, Ploidies, Role }
-import ./genotype { MarkerCount }
+import ./genotype { MarkerCount, Score }
 import ./helper
+import ./partners { lowest_mean }
 import ./plants { InvalidInput, Plants }
 import ./results
 import ./roles
@@ -28,7 +29,7 @@ data ScoreOptions {
   out: cli.File,        // a new folder, for scores.csv and partners.csv
   partners: Count = 5,  // how many partners to list for each plant
   // add to partners.csv each plant's mean relatedness, over its
-  // eligible pairs that have a score
+  // eligible pairs that have a score, and name the lowest in the summary
   mean: Bool,
   // CSV with the header plant,role, which gives plants the role seed,
   // pollen, both or none. An unlisted plant is none, and without this
@@ -89,6 +90,7 @@ data Summary {
   min_shared: MarkerCount,
   block_count: Int,
   traffic: runner.Traffic,
+  lowest_mean: (Text, Score)?,  // That plant's name and its mean, if any plant has one.
 }
 
 // The file has no name, so it's gone however the run ends. /tmp is often in memory, which is short.
@@ -199,6 +201,8 @@ fn fill_folder(
     min_shared,
     block_count: found.placement.layout.block_count(),
     traffic,
+    lowest_mean: lowest_mean(totals.shortlists)
+      .map(((plant, mean)) => (candidates.names[plant], mean)),
   }
 }
 
@@ -214,7 +218,7 @@ fn score(input: cli.FileOrDash, options: ScoreOptions) -> Summary {
   summary else panic("a save that succeeds has filled its folder")
 }
 
-fn Summary.print(self) {
+fn Summary.print(self, with_mean: Bool) {
   scored = @scored.with_noun("pair", "pairs")
   Console.print("{scored} scored, {@unscored.with_commas()} without a score")
   blocks = @block_count.with_noun("block", "blocks")
@@ -228,6 +232,16 @@ fn Summary.print(self) {
 
   if @ineligible is some(count) {
     Console.print("{count.with_noun("pair", "pairs")} not eligible")
+  }
+
+  if with_mean {
+    lowest = if @lowest_mean is some((name, mean)) {
+      "{tables.score_text(mean)}: {name}"
+    } else {
+      "NA"
+    }
+
+    Console.print("lowest mean relatedness {lowest}")
   }
 }
 
@@ -246,7 +260,7 @@ fn run_score(input: cli.FileOrDash, options: ScoreOptions) -> u8 {
     }
   }
 
-  summary.print()
+  summary.print(options.mean)
   if summary.unscored == 0 { 0 } else { 1 }
 }
 

@@ -980,9 +980,13 @@ test "helpers share the eligible pairs, and take over from one that's slow or de
   })
 }
 
-test "--mean adds a last column to partners.csv" with scenarios {
+test "--mean adds a last column to partners.csv, and a last line to the summary" with scenarios {
   in_garden(() => {
-    expect score_mixed("--ploidies 4x2 --partners 1 --mean").exit_code == 0
+    expect score_mixed("--ploidies 4x2 --partners 1 --mean") == CommandResult {
+      stdout: "4 pairs scored, 0 without a score\n1 block, 1 load, 12 bytes of plants sent\n"
+        + "6 pairs not eligible\nlowest mean relatedness 0.437500: A\n",
+    }
+
     expect rows_of("out/partners.csv") == [
       "plant,rank,partner,relatedness,shared_markers,unscored_partners,role,mean_relatedness",
       "A,1,B,0.000000,4,0,seed,0.437500",
@@ -998,6 +1002,8 @@ test "a failed sample has no mean, and lowers no other plant's" with scenarios {
   in_garden(() => {
     ran = run_command("score - --out out --mean", input: with_failed_sample)
     expect ran.exit_code == 1
+    expect ran.stdout.lines()[2..]
+      == ["2 pairs below --min-shared 3", "lowest mean relatedness 0.916667: A"]
     expect rows_of("out/partners.csv") == [
       "plant,rank,partner,relatedness,shared_markers,unscored_partners,mean_relatedness",
       "A,1,B,0.916667,12,1,0.916667",
@@ -1017,11 +1023,82 @@ test "a pair that was lost with a helper is left out of its plants' means" with 
     )
 
     expect ran.exit_code == 1
+    expect ran.stdout.lines()[2..] == ["lowest mean relatedness 0.322916: Pisang Lilin"]
     expect rows_of("out/partners.csv")[1..] == [
       "Calcutta 4,1,Mbwazirume,0.666667,3,1,0.802084",
       "Pisang Lilin,1,1201K-1,0.312500,4,1,0.322916",
       "Mbwazirume,1,Pisang Lilin,0.333333,3,0,0.583333",
       "1201K-1,1,Pisang Lilin,0.312500,4,0,0.666667",
     ]
+  })
+}
+
+test "the summary names the first plant with the lowest mean, as it was given" with scenarios {
+  in_garden(() => {
+    write_file("roles.csv", "plant,role\nA,pollen\nB,pollen\nC,seed\nD,pollen\n")
+    (rows, options, counts, lowest) = each(
+      (
+        "B,2,2200\nC,3,3300\nD,2,0012\nE,4,4400\nA,4,0044\n",
+        "--partners 1",
+        "10 pairs scored, 0 without a score\n1 block, 1 load, 15 bytes of plants sent\n",
+        "0.218750: A",
+      ),
+      (
+        "A,4,0044\nB,2,2200\nC,3,3300\nD,2,0012\nE,4,4400\n",
+        "--roles roles.csv --block-size 1 --max-blocks 2",
+        "3 pairs scored, 0 without a score\n4 blocks, 4 loads, 12 bytes of plants sent\n"
+          + "7 pairs not eligible\n",
+        "0.000000: A",
+      ),
+      (
+        "Mbwazirume,2,11\n\"Pisang, \"\"wild\"\"\",2,22\nCalcutta 4,2,00\n",
+        "",
+        "3 pairs scored, 0 without a score\n1 block, 1 load, 6 bytes of plants sent\n",
+        `0.250000: Pisang, "wild"`,
+      ),
+      (
+        "A,2,222\nB,2,022\nC,2,000\n",
+        "",
+        "3 pairs scored, 0 without a score\n1 block, 1 load, 9 bytes of plants sent\n",
+        "0.166666: C",
+      ),
+      (
+        "A,2,222\nB,2,122\nC,2,000\n",
+        "",
+        "3 pairs scored, 0 without a score\n1 block, 1 load, 9 bytes of plants sent\n",
+        "0.083334: C",
+      ),
+      (
+        "A,4,0044\nB,2,2200\nC,3,3300\nD,2,0012\nE,4,4400\n",
+        "--ploidies 3x3",
+        "0 pairs scored, 0 without a score\n0 blocks, 0 loads, 0 bytes of plants sent\n"
+          + "10 pairs not eligible\n",
+        "NA",
+      ),
+      (
+        "A,4,0044\n",
+        "",
+        "0 pairs scored, 0 without a score\n1 block, 1 load, 3 bytes of plants sent\n",
+        "NA",
+      ),
+      (
+        "",
+        "",
+        "0 pairs scored, 0 without a score\n0 blocks, 0 loads, 0 bytes of plants sent\n",
+        "NA",
+      ),
+    )
+
+    input = "plant,ploidy,calls\n{rows}"
+    expect run_command("score - --out out --helpers 1 {options} --mean", input: input)
+      == CommandResult { stdout: "{counts}lowest mean relatedness {lowest}\n" }
+  })
+}
+
+test "the help explains --mean, which takes no value" with scenarios {
+  in_garden(() => {
+    help = run_command("score --help").stdout.words().list().join(" ")
+    expect help.contains("--mean add to partners.csv each plant's mean relatedness")
+    expect_nothing_written(score_mixed(each("--mean 3", "--mean=3", "--mean=true")))
   })
 }

@@ -99,6 +99,18 @@ pub fn Shortlist.mean(self) -> Score? {
   @score_sum.mul_div(1, @scored, :half_even) else panic("a mean is at most its sum")
 }
 
+// Returns the plant with the lowest mean, and that mean. In a tie, it's the first in the input.
+pub fn lowest_mean(shortlists: [Shortlist]) -> (Plant, Score)? {
+  var lowest: (Plant, Score)? = none
+  for plant, shortlist in shortlists {
+    mean = shortlist.mean() else continue
+    if lowest is some((_, earlier_mean)) and earlier_mean <= mean { continue }
+    lowest = (plant, mean)
+  }
+
+  lowest
+}
+
 test "matches a stable sort of the pairs that have scores" (scores: List<u8?>, room: u8) {
   max_size = 1 + room % 5
   var shortlist = Shortlist.new(max_size), scored = List<Partner>()

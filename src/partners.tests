@@ -32,3 +32,11 @@ test "a mean is the same in any order, and without the missing scores" (scores: 
   given = scores.filter(score => score is not none).sorted_by(score => score else 0)
   expect shortlist_of(scores).mean() == shortlist_of(given).mean()
 }
+
+test "the lowest mean is the first of those that round alike, and never a missing one" {
+  (unscored, rounded_down, exact) =
+    (shortlist_of([none]), shortlist_of([7, 7, 8]), shortlist_of([7]))
+  expect lowest_mean([unscored, shortlist_of([8]), rounded_down, exact, unscored]) is some((2, 7))
+  expect lowest_mean([unscored, shortlist_of([1_000_000])]) is some((1, 1_000_000))
+  expect lowest_mean([unscored, shortlist_of([])]) is none
+}

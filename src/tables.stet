@@ -237,7 +237,7 @@ fn similarity_cells(similarity: Similarity) -> Text {
   "{score_text(similarity.score)},{similarity.shared_markers}"
 }
 
-fn score_text(score: Score) -> Text { "{score / max_score}.{(score % max_score).zero_pad(6)}" }
+pub fn score_text(score: Score) -> Text { "{score / max_score}.{(score % max_score).zero_pad(6)}" }
 
 expect verdict_cells(:scored(Similarity { score: 0, shared_markers: 7 })) == "0.000000,7,"
 expect verdict_cells(:scored(Similarity { score: 1_000_000, shared_markers: 7 })) == "1.000000,7,"
