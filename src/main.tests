@@ -1,6 +1,7 @@
 // These tests run the real main on a simulated machine.
 import exec { Script, ScriptStep }
 import io
+import random
 import server/scenarios { CommandResult, main_host, read_file, run_command, write_file }
 import ./trials { Trial }
 
@@ -1100,5 +1101,46 @@ test "the help explains --mean, which takes no value" with scenarios {
     help = run_command("score --help").stdout.words().list().join(" ")
     expect help.contains("--mean add to partners.csv each plant's mean relatedness")
     expect_nothing_written(score_mixed(each("--mean 3", "--mean=3", "--mean=true")))
+  })
+}
+
+test "--mean adds its column and its line, and changes nothing else" (trial: Trial, shape: u8)
+    with scenarios {
+  in_garden(() => {
+    options = "--helpers 1 --block-size {1 + shape % 4} --partners 2 {options_for(trial)}"
+    plain = run_command("score - --out plain {options}", input: plants_of(trial))
+    started = Exec.calls.size
+    ran = run_command("score - --out out {options} --mean", input: plants_of(trial))
+
+    expect ran.exit_code == plain.exit_code and ran.stderr == ""
+    expect ran.stdout.cut_text("lowest mean relatedness ").0 == plain.stdout
+    expect rows_of("out/scores.csv") == rows_of("plain/scores.csv")
+    expect rows_of("out/partners.csv").map(row => "{row.cut_last(',').0}")
+      == rows_of("plain/partners.csv")
+    expect Exec.calls[started..] == Exec.calls[..started]
+    for child in 0..started {
+      expect Exec.stdin_of(started + child) == Exec.stdin_of(child)
+    }
+  })
+}
+
+// Returns each row's first plant and its mean.
+fn means_in(path: Str) -> Set<(Text, Text)> {
+  Set.of(rows_of(path)[1..].map(row => ("{row.cut(',').0}", "{row.cut_last(',').1 else ""}")))
+}
+
+test "a mean doesn't depend on the input's order, the blocks or --partners" (
+  trial: Trial,
+  shape: u8,
+) with scenarios {
+  in_garden(() => {
+    (input, options) = (plants_of(trial), "--mean {options_for(trial)}")
+    _ = run_command("score - --out listed --helpers 1 --partners 1 {options}", input: input)
+
+    var lines = input.lines(), rng = random.new(shape)
+    rng.shuffle(edit lines[1..])
+    team = "--block-size {1 + shape % 4} --helpers {1 + shape / 4 % 3}"
+    _ = run_command("score - --out shuffled {team} {options}", input: lines.join("\n"))
+    expect means_in("shuffled/partners.csv") == means_in("listed/partners.csv")
   })
 }

@@ -51,6 +51,13 @@ def plain_role(first, second, roles, crosses):
     return {(True, True): "both", (True, False): "seed", (False, True): "pollen"}.get(ways)
 
 
+def plain_mean(scores):
+    """Takes a plant's scores as scores.csv shows them."""
+    if not scores:
+        return "NA"
+    return f"{float(round(sum(map(Fraction, scores)) / len(scores), 6)):.6f}"
+
+
 def check(folder, plants, recompute_every, options=(), min_shared=None, roles=None, crosses=None):
     """Checks that each eligible pair has one row, that some rows are right, and all partners."""
     text = "plant,ploidy,calls\n" + "".join("%s,%d,%s\n" % plant for plant in plants)
@@ -70,7 +77,8 @@ def check(folder, plants, recompute_every, options=(), min_shared=None, roles=No
     def role_cells(first, second):
         return [plain_role(first, second, roles, crosses)] if has_role_column else []
 
-    ran = subprocess.run(command, input=text.encode(), env={**os.environ, "TMPDIR": os.getcwd()})
+    env = {**os.environ, "TMPDIR": os.getcwd()}
+    ran = subprocess.run(command, input=text.encode(), env=env, stdout=subprocess.PIPE)
 
     scored = {name: [] for name, _, _ in plants}
     unscored = Counter()
@@ -100,6 +108,12 @@ def check(folder, plants, recompute_every, options=(), min_shared=None, roles=No
             expected.append([name, str(rank), *partner[:3], count, *partner[3]])
         if not partners and (roles is None or roles.get(name, "none") != "none"):
             expected.append([name, "NA", "", "NA", "NA", count] + ["NA"] * has_role_column)
+    if "--mean" in options:
+        means = {name: plain_mean([partner[1] for partner in scored[name]]) for name in scored}
+        expected = [row + [means[row[0]]] for row in expected]
+        lowest = min((name for name in scored if scored[name]), key=lambda name: float(means[name]))
+        last_line = ran.stdout.decode().splitlines()[-1]
+        assert last_line == f"lowest mean relatedness {means[lowest]}: {lowest}", last_line
     with open(f"{folder}/partners.csv") as file:
         assert list(csv.reader(file))[1:] == expected
 
@@ -124,3 +138,6 @@ check("scattered-records", make_plants(60, 700_001, 10), 37, crosses=["4x2"])
 trial = make_plants(2020, 500, 10)
 few_seeds = {name: "pollen" if at % 101 else "seed" for at, (name, _, _) in enumerate(trial)}
 check("few-seeds", trial, 97, roles=few_seeds)
+
+check("sparse-mean", sparse, 97, ["--block-size", "3", "--helpers", "7", "--mean"])
+check("mixed-mean", mixed, 997, ["--mean"], roles=draw_roles(mixed), crosses=["4x2", "2x2"])
