@@ -121,7 +121,7 @@ spec fn distance_before(
 }
 
 // Whether `rounded` is the whole number that's nearest to the fraction, or the even one of two.
-spec fn is_nearest(rounded: Int, numerator: Int, denominator: Int) -> Bool {
+pub spec fn is_nearest(rounded: Int, numerator: Int, denominator: Int) -> Bool {
   twice_error = 2 * (rounded * denominator - numerator).abs()
   twice_error < denominator or (twice_error == denominator and rounded % 2 == 0)
 }

@@ -146,7 +146,14 @@ fn fill_folder(
       and if options.min_shared is some(given) { min_shared == given }
   }
 
-  claim before tables.write_partners(_, _, shortlists, _, _) {
+  claim before tables.write_partners(_, _, shortlists, with_mean, _) {
+    with_mean == options.mean and any tables.write_scores(_, _, _, _, _, _) returned totals {
+      identical(totals.shortlists, shortlists)
+    }
+  }
+
+  // The lowest mean is chosen from those same shortlists.
+  claim before lowest_mean(shortlists) {
     any tables.write_scores(_, _, _, _, _, _) returned totals {
       identical(totals.shortlists, shortlists)
     }

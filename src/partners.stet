@@ -1,6 +1,6 @@
 // One plant's least related partners, and its mean relatedness to all of its partners.
 import ./blocks { Count, Plant }
-import ./genotype { Score, Similarity }
+import ./genotype { Score, Similarity, is_nearest }
 import ./results { Verdict }
 
 pub data Partner { plant: Plant, similarity: Similarity }
@@ -16,6 +16,10 @@ spec fn Partner.is_from(self, offer: Offer) -> Bool {
   offer.plant == @plant and offer.verdict == :scored(@similarity)
 }
 
+spec fn scores_in(offers: [Offer]) -> [Int] {
+  offers.filter_map(offer => if offer.verdict is :scored(given) { given.score } else { none })
+}
+
 // `unscored` counts the partners that couldn't be ranked, any of which may really be less related.
 pub type Shortlist {
   pub readonly max_size: Count,
@@ -28,6 +32,9 @@ pub type Shortlist {
   // Every pair without a score is counted, and the others fill the list as far as they can.
   claim @unscored == @offered.count(offer => offer.verdict is not :scored(_))
   claim @partners.size == min(@max_size, @offered.size - @unscored)
+
+  // The mean comes from every score that was offered, and nothing else.
+  claim @scored == scores_in(@offered).size and @score_sum == scores_in(@offered).sum()
 
   // No plant is offered twice.
   claim every later, offer in @offered {
@@ -95,12 +102,36 @@ pub fn Shortlist.offer(edit self, plant: Plant, verdict: Verdict) {
 
 // Dividing by every pair that was offered would read each missing score as zero.
 pub fn Shortlist.mean(self) -> Score? {
+  spec scores = scores_in(@offered)
+  claim (result is none) == every offer in @offered { offer.verdict is not :scored(_) }
+  claim if result is some(mean) { is_nearest(mean, scores.sum(), scores.size) }
+
+  // However many scores are missing, a plant never looks less related than in all of its pairs.
+  claim if result is some(mean) {
+    any offer in @offered { offer.verdict is :scored(given) and given.score <= mean }
+  }
+
   if @scored == 0 { return none }
   @score_sum.mul_div(1, @scored, :half_even) else panic("a mean is at most its sum")
 }
 
+// The same scores give the same mean, whatever their order, the missing ones and the list's size.
+pub proof fn mean_ignores_order(a: Shortlist, b: Shortlist) {
+  require is_permutation(scores_in(a.offered), scores_in(b.offered))
+  claim a.mean() == b.mean()
+}
+
 // Returns the plant with the lowest mean, and that mean. In a tie, it's the first in the input.
 pub fn lowest_mean(shortlists: [Shortlist]) -> (Plant, Score)? {
+  claim (result is none) == every shortlist in shortlists { shortlist.mean() is none }
+  claim if result is some((chosen, least)) {
+    chosen < shortlists.size
+      and shortlists[chosen].mean() == least
+      and every plant, shortlist in shortlists {
+        if shortlist.mean() is some(mean) { least < mean or (least == mean and chosen <= plant) }
+      }
+  }
+
   var lowest: (Plant, Score)? = none
   for plant, shortlist in shortlists {
     mean = shortlist.mean() else continue

@@ -153,10 +153,11 @@ pub fn write_partners<E>(
     }
   } except [add]
 
-  claim before write_partner_row(_, plant, rank, partner, unscored, _, _, _) {
+  claim before write_partner_row(_, plant, rank, partner, unscored, _, mean, _) {
     shortlists.get(plant) is some(shortlist)
       and shortlist.partners.get(rank - 1) == partner
       and unscored == shortlist.unscored
+      and mean == mean_cell(with_mean, shortlist.mean())
       and every write_partner_row(_, a, b, _, _, _, _, _) returned _ {
         a < plant or (a == plant and b < rank)
       }
@@ -210,6 +211,9 @@ fn mean_heading(with_mean: Bool) -> Str {
 }
 
 fn mean_cell(with_mean: Bool, mean: Score?) -> Text {
+  // A plant without a mean never has a number in its place.
+  claim if with_mean and mean is none { result == ",NA" }
+
   if not with_mean { return "" }
   score = mean else return ",{missing}"
   ",{score_text(score)}"
