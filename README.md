@@ -49,6 +49,7 @@ a closed pipe.
 | Option | Default | |
 |-|-|-|
 | `--partners N` | 5 | How many partners to list for each plant |
+| `--mean` | off | Also give each plant's mean relatedness, and name the lowest |
 | `--roles FILE` | every plant is `both` | Which plants may be seed or pollen parents |
 | `--ploidies LIST` | any | The allowed crosses, such as `4x2,2x2` |
 | `--min-shared N` | a quarter of the markers, up to 1,000 | The fewest shared markers that give a score |
@@ -87,15 +88,32 @@ plants above, `--ploidies 3x2` gives:
     Pisang Lilin,NA,,NA,NA,1,NA
     Mbwazirume,1,Calcutta 4,1.000000,1,1,seed
 
-With either option, the tables have only eligible pairs, and a last column that says what the row's
+With either option, the tables have only eligible pairs, and one more column, for what the row's
 first plant can be in that pair: `seed`, `pollen` or `both`, or `NA` if there's no partner. A `none`
-plant has no rows. The other pairs are never failures, and the summary's last line counts them, as
+plant has no rows. The other pairs are never failures, and a line of the summary counts them, as
 in `1 pair not eligible`. A mistake in either option stops the run with exit code 2.
 
 The work shrinks too, and the input needn't be sorted. 20 seed parents scattered among 2,000 pollen
 parents take 64 loads on one helper, where all their pairs take 694. Writing the tables can take
 more memory, since each *group* of plants with the same possible partners is followed separately:
 20,000 plants in a mix of three roles and three ploidies took 73 MB.
+
+## Finding the plants least related to the rest
+`--mean` adds a last column to partners.csv, with the mean of all the scores of the row's first
+plant, however many partners are listed. It comes from the scores as scores.csv shows them, and is
+rounded like one. For the plants above, `--partners 1 --mean` gives:
+
+    plant,rank,partner,relatedness,shared_markers,unscored_partners,mean_relatedness
+    Calcutta 4,1,Pisang Lilin,0.333333,3,0,0.666666
+    Pisang Lilin,1,Calcutta 4,0.333333,3,1,0.333333
+    Mbwazirume,1,Calcutta 4,1.000000,1,1,1.000000
+
+The summary then ends with `lowest mean relatedness 0.333333: Pisang Lilin`. In a tie it names the
+first in the input, and if no plant has a mean, it's `lowest mean relatedness NA`.
+
+A pair without a score is left out of both the sum and the count, so that it isn't read as zero. A
+plant with no scored pair, such as a failed sample or one in no eligible pair, has `NA`. Look at
+`unscored_partners` before you choose by a mean: Pisang Lilin's rests on one of its two pairs.
 
 ## How the work is planned
 A *tile* is all the pairs between two blocks, or within one. A helper with room for c blocks keeps
@@ -171,6 +189,12 @@ Proved of the tables:
   same scores. They're the lowest, in order, with ties in the input's order. There are `--partners`
   of them unless fewer have a score, none that's left out is lower, and `unscored_partners` counts
   the eligible pairs without one. Each gets one row of partners.csv, with its rank.
+- A plant's mean is over just its eligible pairs that have a score, and is rounded like a score.
+  It's missing just if none has one. It's never below the plant's lowest score, and the same scores
+  give the same mean in any order, whatever `--partners` is. Each row that lists one of the plant's
+  partners is given that mean.
+- The plant that's chosen for the summary has the lowest mean, and is the first that has it. None is
+  chosen just if no plant has a mean. Printing its name and mean is only tested.
 - No plant's name has a line feed or a carriage return in it.
 - These proofs stop at the values that a row is made from. Its text is only tested, apart from `NA`.
 
@@ -204,6 +228,8 @@ Only tested:
   the scratch files give back what was written. Whole runs of the built program are compared with an
   exact plain version, and runs with roles or ploidies with a run on all pairs.
 - The row of a plant that has no scored partner, the `role` column, the summary and the exit code.
+- That whole runs give the same means for a shuffled input and other block sizes, and that `--mean`
+  changes nothing else in the tables, the summary, the exit code or the requests to a helper.
 - That every run ends, and that the others finish the work of a helper that stalls, dies or babbles.
 - That healthy helpers' loads are within 15% of a lower bound, for 60 blocks, 1 or 4 helpers and
   limits of 2, 4 and 8. For 4 and 8, they're also counted on the pipes of a whole run.

@@ -106,7 +106,7 @@ pub fn Shortlist.mean(self) -> Score? {
   claim (result is none) == every offer in @offered { offer.verdict is not :scored(_) }
   claim if result is some(mean) { is_nearest(mean, scores.sum(), scores.size) }
 
-  // However many scores are missing, a plant never looks less related than in all of its pairs.
+  // However many scores are missing, a plant's mean is never below its lowest real score.
   claim if result is some(mean) {
     any offer in @offered { offer.verdict is :scored(given) and given.score <= mean }
   }
