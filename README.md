@@ -161,34 +161,35 @@ The proofs cover the stages that a score goes through, in runs that don't panic.
 between the stages are only tested.
 
 Proved of the scores:
-- A plant's calls are packed without any being changed, moved or invented, and a helper that accepts
-  a plant's record gets that same plant.
+- A plant's calls are packed without any being changed, moved or invented. If the built-in helper
+  accepts a plant's record, it gets that same plant.
 - The built-in helper's score is identity by state as defined above, rounded to the nearest
   millionth, with halves going to the even digit. It has none just when no marker is shared. The
   order of two plants doesn't matter, and clones score 1 however many of their calls are missing.
 - Its answer has each pair's own score, at the position where the scheduler looks for that pair.
+  That a block's plants are sent and kept in the right order is only tested.
 
 Proved of the eligible pairs:
 - They follow the rule above, for the roles and ploidies that were read, and so does what each plant
   can be in its pair. Without either option, they're all the pairs.
 - With either option, the blocks have each plant that's in an eligible pair once, and no other, and
-  only the last block may be short. Only those plants' records are queued for a helper.
-- Every eligible pair is in one of the tiles that the schedule is given, and with either option each
-  of those tiles has such a pair. That it asks for no other tile is only tested.
+  only the last block may be short. Only those plants are picked to be sent to a helper.
+- Every eligible pair is in a planned tile, and with either option every planned tile has such a
+  pair. That no other tile is compared is only tested.
 
-Proved of the tables:
+Proved of the values in the tables, if the scratch file doesn't change while it's read. Turning
+those values into text is only tested, and that includes writing `NA` for a missing score or mean.
 - Every eligible pair gets exactly one row of scores.csv, in the input's order, and no other pair
-  gets one. That row is given its tile's failure, or else the answer that's stored for that pair,
-  which is a score just if the pair shares at least the minimum. This supposes that the scratch file
-  doesn't change while it's read.
+  gets one. The row gets its tile's failure, or else that pair's own stored answer. An answer counts
+  as a score just if the pair shares at least the minimum of markers.
 - That minimum is `--min-shared`, or else the default above, whatever the blocks and helpers.
   Counting the input's markers is only tested.
-- A missing score is still missing after it's encoded for the scratch file and decoded. A pair
-  without a score is formatted as `NA`, and isn't ranked.
-- Each plant's partners are chosen from just the plants that make an eligible pair with it, by those
-  same scores. They're the lowest, in order, with ties in the input's order. There are `--partners`
-  of them unless fewer have a score, none that's left out is lower, and `unscored_partners` counts
-  the eligible pairs without one. Each gets one row of partners.csv, with its rank.
+- A missing score is still missing after it's encoded for the scratch file and decoded, and is never
+  ranked.
+- A plant's partners are those with the lowest scores among its eligible pairs. There are
+  `--partners` of them, unless fewer have a score. Each gets one row of partners.csv, with its rank,
+  lowest first and with ties in the input's order. `unscored_partners` counts the plant's eligible
+  pairs that have no score.
 - A plant's mean is over just its eligible pairs that have a score, and is rounded like a score.
   It's missing just if none has one. It's never below the plant's lowest score, and the same scores
   give the same mean in any order, whatever `--partners` is. Each row that lists one of the plant's
@@ -196,24 +197,24 @@ Proved of the tables:
 - The plant that's chosen for the summary has the lowest mean, and is the first that has it. None is
   chosen just if no plant has a mean. Printing its name and mean is only tested.
 - No plant's name has a line feed or a carriage return in it.
-- These proofs stop at the values that a row is made from. Its text is only tested, apart from `NA`.
 
 Proved of the helpers' work:
 - When the scheduling finishes, every tile that it was given has an outcome, which is its scores or
   a failure, in whatever order helpers answer, stall or die. An outcome is never replaced.
 - A tile gets scores only from the answer to a comparison that was asked for. It fails only after
-  three helpers were lost on it, or the schedule has given up starting any. When it gives up, and
-  which helper gets a tile's last attempt, are only tested.
+  the schedule has counted three helpers lost on it, or has given up starting any. Noticing a loss,
+  the reason that's stated, when to give up and who gets the last attempt are only tested.
 - The limit that the schedule keeps to is the user's `--max-blocks`, and so is the one that any
   helper is told.
-- The schedule asks for a load only if the helper has room and lacks that block, and for a
-  comparison only if it has both blocks. A block counts as held from the helper's confirmation of
-  its load until that of its drop, or the helper's loss. The event loop sends only the steps that
-  the schedule chose, and reports only the replies that it has read. Turning steps into bytes, and
-  bytes into replies, is only tested.
-- No reply is accepted while part of its request or block is waiting to be queued for the pipe.
-  Keeping track of what's waiting is only tested. The last 256 KB may still be in that queue when a
-  reply is accepted, but no later request can overtake them.
+- The schedule keeps a list of the blocks that each helper holds, and adds one only when that helper
+  confirms its load. It asks for a comparison only if both blocks are on the list, and for a load
+  only if the list is below the limit and lacks that block. That the list never forgets a block is
+  only tested, and the rule that no helper holds more than its limit depends on that too.
+- A helper is sent only the requests that the schedule chose, and the schedule is told only of
+  replies that were read. Turning requests into bytes, and bytes into replies, is only tested.
+- A reply isn't accepted while its request or block is still waiting to be sent. Keeping track of
+  what's waiting is only tested. Up to 256 KB may count as sent before the helper has read it, but
+  no later request can overtake it.
 - A helper is timed from each start or request until its answer or its loss, and at no other time.
   A check of those times ends just the helpers that have reached `--timeout`. The clock, how often
   it's checked, and `--patience` are only tested.
@@ -231,6 +232,7 @@ Only tested:
 - That whole runs give the same means for a shuffled input and other block sizes, and that `--mean`
   changes nothing else in the tables, the summary, the exit code or the requests to a helper.
 - That every run ends, and that the others finish the work of a helper that stalls, dies or babbles.
+  If one hangs while others keep dying, they may wait for its whole `--timeout` (see REVIEWS.md).
 - That healthy helpers' loads are within 15% of a lower bound, for 60 blocks, 1 or 4 helpers and
   limits of 2, 4 and 8. For 4 and 8, they're also counted on the pipes of a whole run.
 - That 20 parents among 2,000 have each block sent once, and that one helper's loads are within 20%
