@@ -99,3 +99,103 @@ program. README.md now says that each of these jobs is only tested.
 - A helper that timed out is said to have died.
 - The built-in helper stores a block's plants in reverse, so pairs get each other's scores.
 - The schedule is given a tile besides those that were planned.
+
+## 2027-01-08, second review, at 7b84961
+Three more bugs: wrong scores from an input that's overwritten while it's read, and two runs of
+minutes where seconds would do. This review looked where the one above didn't, also on four cores,
+and didn't check again what's called proved.
+
+### What was tried
+- The time and the loads for up to 256 helpers, blocks of 1 to 32 plants, limits of 4 to 2,000
+  blocks, and a helper that's slow on either side of `--patience`.
+- Helpers that hang before `ready`, leave after some number of requests, flood standard error,
+  ignore SIGTERM or start daemons. No daemon outlived a run, even one that was killed.
+- During a run: the input overwritten, renamed over or added to, the output's parent moved, the
+  hidden folder or `$TMPDIR` removed, and the program's file replaced before its helpers were killed.
+- Odd paths, a link in the hidden folder's place, one output inside another, closed or full standard
+  streams, an empty environment, an ignored SIGCHLD and a pipe that pauses for 35 s. All were fine.
+- Latin-1, UTF-16, bare CRs, semicolons and stray quotes were refused, with their line. Names with
+  control characters or of 200 KB, and plants of 300 million markers, were scored rightly.
+
+### Bug 1: an input that's overwritten while it's read gives wrong scores, with no warning
+**Input.** Two versions of a file, each of 300 clones. One is written over the other, in place.
+
+    for call in 0 2; do python3 -c "
+    print('plant,ploidy,calls')
+    for i in range(300): print(f'p{i},2,' + '$call' * 1000000)" > v$call.csv; done
+    cp v0.csv plants.csv; rm -rf crosses
+    ./parents score plants.csv --out crosses & sleep 0.03
+    dd if=v2.csv of=plants.csv bs=1M conv=notrunc; wait $!
+
+**Right answer.** Every score is 1.000000, as it is for either version, or the run stops with exit
+code 2 because its input changed.
+
+**What it did.** In eight runs of eight, it exited with 0 and wrote scores from a mix of the two. In
+the first, 16,948 pairs of clones got 0.000000, and 299 got 0.041693 or 0.958307, which takes a
+plant that's in neither file. This should be rare in use, since the write has to fall within the
+reading. A plain `cp` in place of `dd` was refused eight times of eight, with `it's busy`, but gave
+the same kind of mix when the run was suspended during the copy. `mv` did no harm.
+
+### Bug 2: a slow helper keeps minutes of work while the others are idle
+**Input.** 2,000 plants and a generous `--max-blocks`. One helper of four takes 1.5 s for each
+answer, which is within the default `--patience`.
+
+    (echo plant,ploidy,calls; seq -f 'p%g,2,0012' 2000) > plants.csv
+    cat > slow <<'END'
+    #!/bin/sh
+    mkdir first 2>/dev/null || exec ./parents "$@"
+    ./parents "$@" | while read -r reply; do sleep 1.5; echo "$reply"; done
+    END
+    chmod +x slow; rm -rf first crosses
+    ./parents score plants.csv --out crosses --helpers 4 --max-blocks 64 --helper-program ./slow
+
+**Right answer.** The run ends in a few seconds. SPEC.md says that unfinished pairs are reassigned
+when a helper slows down, and README.md that "an idle helper takes half of another's remaining
+tiles". Waiting for one answer is within `--patience`, but leaving that helper over a hundred more
+to give isn't what either describes.
+
+**What it did.** It took 215 s, in two runs of two, with the right scores. The three quick helpers
+were already idle at the 5th second, and had done nothing more a minute later. With `--patience 1s`
+it took 1.3 s, but nothing tells the user that a helper is slow.
+
+| `--max-blocks` | No delay | 1.5 s an answer | 2.5 s an answer, or hung |
+|-|-|-|-|
+| 4, the default | 0.4 s | 15 s | 2 s |
+| 16 | 0.5 s | 53 s | 2 s |
+| 32 | 0.4 s | 87 s | 2 s |
+| 64 | 0.8 s | 215 s | 2 s |
+
+### Bug 3: with small blocks, a higher `--max-blocks` makes a healthy run twelve times slower
+**Input.** 8,000 plants in blocks of 4, with the built-in helper.
+
+    (echo plant,ploidy,calls; seq -f 'p%g,2,0012' 8000) > plants.csv; rm -rf crosses
+    ./parents score plants.csv --out crosses --helpers 4 --block-size 4 --max-blocks 500
+
+**Right answer.** It takes no longer than with `--max-blocks 4`, since the comparisons are the same
+and there are far fewer loads. Nothing in README.md warns against giving helpers more room.
+
+**What it did.** It took 268 s, and wrote the same scores.csv. After two minutes, the main process
+had used a whole core throughout, and each helper 2 s. 2,000 plants with `--block-size 1` and
+`--max-blocks 1000` also took minutes. At the default block size, a limit of 100 cost nothing.
+
+| `--max-blocks` | Loads | Time |
+|-|-|-|
+| 4 | 667,652 | 23 s |
+| 100 | 21,510 | 68 s |
+| 500 | 7,010 | 268 s |
+
+### For the owner to decide
+1. **An input that's still being written passes for a whole one.** Started while the file had 100 of
+   its 300 plants, a run scored those and exited with 0. A line that's added during the reading is
+   left out too. Should the summary say how many plants were read?
+2. **`mkdir crosses` during a run throws the whole run away.** It ends with `it already exists` and
+   exit code 2, and removes the finished tables. Rule 7 asks that nothing be replaced, but they
+   could be kept under another name.
+3. **Helpers are killed at the end of a good run, with no time to tidy up.** A wrapper script ran
+   neither its last line nor its trap for SIGTERM, so a helper's temporary files would stay.
+   "Writing a helper" doesn't say so.
+4. **Three helpers that hang before `ready` can keep a healthy fourth from starting.** For an input
+   of one tile, the run waited the whole `--timeout` (20 s here), where two such helpers cost 4 s.
+5. **A helper that exits after each comparison loses pairs only if there are several.** For 1,000
+   plants, `--helpers 1` scored every pair, and `--helpers 4` left 1,024 without a score in 3 runs
+   of 11, with the failure stated. This is like the third item of the review above.
