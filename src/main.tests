@@ -2,6 +2,7 @@
 import exec { Script, ScriptStep }
 import io
 import random
+import sim
 import server/scenarios { CommandResult, main_host, read_file, run_command, write_file }
 import ./trials { Trial }
 
@@ -1142,5 +1143,47 @@ test "a mean doesn't depend on the input's order, the blocks or --partners" (
     team = "--block-size {1 + shape % 4} --helpers {1 + shape / 4 % 3}"
     _ = run_command("score - --out shuffled {team} {options}", input: lines.join("\n"))
     expect means_in("shuffled/partners.csv") == means_in("listed/partners.csv")
+  })
+}
+
+// Three clones, in a file that takes several reads.
+fn clones(call: Str) -> Text {
+  "plant,ploidy,calls\n"
+    + ["A", "B", "C"].map(name => partly_called(name, call, 5000, 5000)).join("")
+}
+
+fn overwrite(path: Path, text: Str) {
+  file = io.open_to_write(path)
+  file.write_at(0, text)
+  file.resize(text.size)
+}
+
+// Returns none if the run ends before that file operation.
+fn run_with_change(
+  command: Str,
+  operation: Int,
+  change: concurrent fn() fails io.Error,
+) -> CommandResult? {
+  (ran, changed) = sim.pause_at_file_operation(
+    operation,
+    1m,
+    () => run_command(command),
+    _ => {
+      main_host().run_function(() => change() catch e { panic("{e}") })
+    },
+  )
+
+  changed.map(_ => ran)
+}
+
+test "clones that are overwritten by other clones never look unrelated" with scenarios {
+  in_garden(() => {
+    write_file("clones.csv", clones("0"))
+    _ = run_with_change(
+      "score clones.csv --out out",
+      each(1..40),
+      () => overwrite("clones.csv", clones("2")),
+    )
+    if read_file("out/scores.csv") is some(scores) { expect scores.count(",1.000000,") == 3 }
   })
 }
