@@ -1187,3 +1187,57 @@ test "clones that are overwritten by other clones never look unrelated" with sce
     if read_file("out/scores.csv") is some(scores) { expect scores.count(",1.000000,") == 3 }
   })
 }
+
+// The blank lines make the file take several reads.
+fn roles_of_clones(first: Str, last: Str) -> Text {
+  "plant,role\nA,{first}\nB,both{"\n".repeat(5000)}C,{last}\n"
+}
+
+test "whenever and however an input changes, a run uses one whole version or says it changed"
+    with scenarios {
+  in_garden(() => {
+    write_file("clones.csv", clones("0"))
+    write_file("roles.csv", roles_of_clones("seed", "none"))
+    (name, new_text) = each(
+      ("clones.csv", clones("2").replace("2\n", ".\n")),
+      ("clones.csv", clones("0").replace("0\n", "00\n")),
+      ("clones.csv", clones("0").replace("0\n", "\n")),
+      ("clones.csv", clones("0") + "D,2"),
+      ("clones.csv", ""),
+      ("roles.csv", roles_of_clones("none", "seed")),
+      ("roles.csv", roles_of_clones("pollen", "pollen")),
+      ("roles.csv", "plant,role\n"),
+    )
+
+    (old_text, is_renamed) = (read_file(name) else panic("it was just written"), each(false, true))
+    command = "score clones.csv --roles roles.csv --out"
+    var versions = List<(Text, CommandResult, Text?)>(), endings = List<Text>()
+    for (version, text) in [("old", old_text), ("new", new_text)] {
+      write_file(name, text)
+      versions.push(
+        (version, run_command("{command} {version}"), read_file("{version}/scores.csv"))
+      )
+    }
+
+    // The change comes just before each of a run's file operations in turn.
+    loop {
+      write_file(name, old_text)
+      (out, started) = ("out{endings.size}", Exec.calls.size)
+      ran = run_with_change("{command} {out}", endings.size + 1, () => {
+        if is_renamed { io.save("./{name}", new_text) } else { overwrite("./{name}", new_text) }
+      }) else break
+
+      scores = read_file("{out}/scores.csv")
+      if versions.first_where(version => version.1 == ran and version.2 == scores) is some(same) {
+        endings.push(same.0)
+      } else {
+        expect ran.exit_code == 2 and ran.stderr.contains(name) and ran.stderr.contains("changed")
+        expect Exec.calls.size == started and not main_host().edit_disk(disk => disk.is_folder(out))
+        endings.push("refused")
+      }
+    }
+
+    endings.dedup()
+    expect endings.join(" ") == if is_renamed { "new old" } else { "new refused old" }
+  })
+}
