@@ -33,6 +33,7 @@
     which scores are lost with it.)
 14. `--mean` changes no score, no choice or order of partners and no exit code, and asks nothing
     more of the helpers.
+15. No table is written from a file that was seen to change while it was read.
 
 ## Other rules
 - Two different plants are an eligible pair if one can be the seed parent and the other the pollen
@@ -44,6 +45,8 @@
   exactly, in lower case. A name that's repeated, or isn't exactly a plant's, is a mistake.
 - Any mistake in the input or the roles stops the run before anything is compared, and names the
   line, and for the roles the file too. The lines of plants that aren't used are still checked.
+- A file that changed while it was read is reported as changed, even if it also seemed to have a
+  mistake.
 - `--ploidies` has at least one cross, and no spaces or empty items. Its `x` is in lower case.
 - A ploidy is from 1 to 9. Names have to differ, are compared and written exactly as they're given,
   and can't be blank or span lines: a line feed or a carriage return is refused, even in quotes.

@@ -46,6 +46,13 @@ The exit code is 0 if every pair in the tables has a score, 1 if some have none,
 failed. If only the closing summary can't be printed, the tables are there, and it's 101, or 141 for
 a closed pipe.
 
+If a named plants' or roles' file has another size or modification time after it's read than when it
+was opened, the run says that it changed, and exits with 2 before anything is compared. Renaming
+another file over it is harmless, and so is a change after it's read. This can't notice a
+half-written file whose writer has paused, or a change that keeps both the size and the time, as one
+may that puts the time back, goes through a memory mapping, or comes within the same tick of the
+disk's clock as the write before. Standard input and pipes aren't checked.
+
 | Option | Default | |
 |-|-|-|
 | `--partners N` | 5 | How many partners to list for each plant |

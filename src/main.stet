@@ -104,10 +104,40 @@ fn scratch_file() -> io.File {
   file_changes.create_unnamed(folder)
 }
 
+data ChangedInput { file: Text }
+
+// Fails if a named file changes while `parse` reads it. A pipe's size and time mean nothing.
+fn read_input<T: Owned>(
+  input: cli.FileOrDash,
+  parse: fn(take io.Reader) -> T fails InvalidInput | io.Error,
+) -> T {
+  path = input.path() else return parse(io.stdin())
+  file = io.open(path)
+  opened = file.stat()
+  if opened.kind is not :file { return parse(file.reader()) }
+
+  // A mix of two versions can look like a mistake that's in neither.
+  parsed = parse(file.reader()) catch e {
+    check_unchanged(file, opened)
+    fail e
+  }
+
+  check_unchanged(file, opened)
+  parsed
+}
+
+// This asks the open file and not its name, so renaming another file over it does no harm.
+fn check_unchanged(file: io.File, opened: io.Stat) {
+  now = file.stat()
+  if now.size != opened.size or now.modified != opened.modified {
+    fail ChangedInput { file: file.name }
+  }
+}
+
 data InvalidRoles { file: Text, mistake: InvalidInput }
 
 fn read_roles(file: cli.FileOrDash, names: [Text]) -> List<Role?> {
-  roles.read(io.reader_or_stdin(file.path()), names) catch InvalidInput(mistake) {
+  read_input(file, reader => roles.read(reader, names)) catch InvalidInput(mistake) {
     fail InvalidRoles { file: file.text(), mistake }
   }
 }
@@ -171,7 +201,7 @@ fn fill_folder(
     }
   }
 
-  candidates = Plants.read(io.reader_or_stdin(input.path()), scratch_file())
+  candidates = read_input(input, reader => Plants.read(reader, scratch_file()))
   given_roles = if options.roles is some(file) { read_roles(file, candidates.names) } else { none }
   pairs = Eligibility.new(candidates.ploidies, given_roles, options.ploidies)
   min_shared = options.min_shared else results.default_min_shared(candidates.marker_count)
@@ -263,6 +293,7 @@ fn run_score(input: cli.FileOrDash, options: ScoreOptions) -> u8 {
       InvalidInput(invalid) => io.report(2, "parents: line {invalid.line}: {invalid.problem}")
       InvalidRoles { file, mistake } =>
         io.report(2, "parents: {file}: line {mistake.line}: {mistake.problem}")
+      ChangedInput { file } => io.report(2, "parents: {file} changed while it was being read")
       else => io.report(2, "parents: {e}")
     }
   }

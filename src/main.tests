@@ -1164,6 +1164,7 @@ fn run_with_change(
   operation: Int,
   change: concurrent fn() fails io.Error,
 ) -> CommandResult? {
+  _ = tasks.sleep(1s)  // Or the change could have the same time as the file's first version.
   (ran, changed) = sim.pause_at_file_operation(
     operation,
     1m,

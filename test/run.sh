@@ -33,6 +33,17 @@ awk 'BEGIN {
 score() { "$PROGRAM" score plants.csv --block-size 3 --max-blocks 2 --helpers 3 "$@"; }
 score --out healthy
 
+# A named pipe's time changes as it's written, which is no reason to refuse it.
+mkfifo pipe
+cat plants.csv > pipe &
+"$PROGRAM" score pipe --out piped
+diff -r healthy piped
+
+# Nor is a change after the plants are read, which they have been once the roles are opened.
+cp plants.csv edited.csv
+{ echo >> edited.csv; printf 'plant,role\np0,seed\np1,pollen\n'; } > pipe &
+"$PROGRAM" score edited.csv --out edited --roles pipe
+
 # The first helper that starts runs $MISHAP, and the others are healthy.
 cat > flaky <<'END'
 #!/bin/sh
