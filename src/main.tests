@@ -1242,3 +1242,39 @@ test "whenever and however an input changes, a run uses one whole version or say
     expect endings.join(" ") == if is_renamed { "new old" } else { "new refused old" }
   })
 }
+
+test "an option that takes a value can't be given twice, however it's written" with scenarios {
+  in_garden(() => {
+    write_file("spring.csv", "plant,role\nA,seed\nB,pollen\n")
+    write_file("autumn.csv", "plant,role\nE,seed\nD,pollen\n")
+    (name, options) = each(
+      ("--ploidies", "--ploidies 2x2 --ploidies 4x2"),
+      ("--ploidies", "--ploidies=4x2 --mean --ploidies 4x2"),
+      ("--roles", "--roles spring.csv --roles autumn.csv"),
+      ("--min-shared", "--min-shared 5 --min-shared 1"),
+      ("--partners", "--partners 5 --partners 5"),
+      ("--max-blocks", "--max-blocks 2 --max-blocks 3"),
+      ("--block-size", "--block-size 2 --block-size 3"),
+      ("--patience", "--patience 1s --patience 2s"),
+      ("--timeout", "--timeout 1m --timeout 2m"),
+      ("--helper-program", "--helper-program one --helper-program other"),
+      // The command has each of these already.
+      ("--helpers", "--helpers 1"),
+      ("--out", "--out other"),
+      ("-o", "-o other"),
+    )
+
+    ran = score_mixed(options)
+    expect_nothing_written(ran)
+    expect ran.stderr.contains("{name} was given twice") and read_file("other/scores.csv") is none
+  })
+}
+
+test "a cross may be repeated within one list" with scenarios {
+  in_garden(() => {
+    expect score_mixed("--ploidies 2x2,4x2,2x2") == CommandResult {
+      stdout: "5 pairs scored, 0 without a score\n1 block, 1 load, 12 bytes of plants sent\n"
+        + "5 pairs not eligible\n",
+    }
+  })
+}
