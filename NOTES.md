@@ -33,7 +33,8 @@
     which scores are lost with it.)
 14. `--mean` changes no score, no choice or order of partners and no exit code, and asks nothing
     more of the helpers.
-15. No table is written from a file that was seen to change while it was read.
+15. No table is written from a file that was seen to change while it was read, or with an option's
+    value silently dropped.
 
 ## Other rules
 - Two different plants are an eligible pair if one can be the seed parent and the other the pollen
@@ -47,7 +48,8 @@
   line, and for the roles the file too. The lines of plants that aren't used are still checked.
 - A file that changed while it was read is reported as changed, even if it also seemed to have a
   mistake.
-- `--ploidies` has at least one cross, and no spaces or empty items. Its `x` is in lower case.
+- `--ploidies` has at least one cross, and no spaces or empty items. Its `x` is in lower case. A
+  cross may be repeated within the list.
 - A ploidy is from 1 to 9. Names have to differ, are compared and written exactly as they're given,
   and can't be blank or span lines: a line feed or a carriage return is refused, even in quotes.
 - Rows follow the input's order. Scores are rounded to six places, with halves going to the even

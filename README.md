@@ -67,6 +67,8 @@ disk's clock as the write before. Standard input and pipes aren't checked.
 | `--timeout TIME` | 10m | A helper whose answer takes this long is killed and replaced |
 | `--helper-program PROGRAM` | built in | Another helper to run |
 
+Repeating an option that takes a value is a mistake, even with the same value, and exits with 2.
+
 A helper needs about max-blocks × block-size × markers / 2 bytes, which is 64 MB for a million
 markers. Scratch files in `$TMPDIR`, or else /var/tmp, take half a byte for each call and 12 bytes
 for each pair that's compared. On four cores, 1,000 plants of a million markers took 15 s, with no

@@ -322,7 +322,12 @@ fn run_helper(options: HelperOptions) -> u8 {
 }
 
 fn main() -> u8 {
-  subcommand = cli.read<Subcommand>("parents") catch e { return cli.report(e) }
+  // A script that starts the built-in helper may still add a --max-blocks of its own.
+  is_score = Env.args().first() is some(word) and word == "score"
+  subcommand = cli.read<Subcommand>("parents", reject_repeats: is_score) catch e {
+    return cli.report(e)
+  }
+
   match subcommand {
     :score(input, options) => run_score_until_signal(input, options)
     :helper(options) => run_helper(options)

@@ -1261,7 +1261,7 @@ test "an option that takes a value can't be given twice, however it's written" w
       // The command has each of these already.
       ("--helpers", "--helpers 1"),
       ("--out", "--out other"),
-      ("-o", "-o other"),
+      ("--out", "-o other"),
     )
 
     ran = score_mixed(options)
