@@ -4,6 +4,7 @@ import io
 import random
 import sim
 import server/scenarios { CommandResult, main_host, read_file, run_command, write_file }
+import ./fake_helpers { Troubles, Workshop }
 import ./trials { Trial }
 
 // A load of diploid plants with two markers each, which are packed in one byte.
@@ -1277,4 +1278,29 @@ test "a cross may be repeated within one list" with scenarios {
         + "5 pairs not eligible\n",
     }
   })
+}
+
+data TroubledRun { summary: Text = "", time: Duration = 0s }
+
+fn run_troubled(plant_count: Int, options: Str, troubles: Troubles) -> TroubledRun {
+  workshop = Workshop.new(troubles)
+  var outcome = TroubledRun {}
+  scenarios.run(
+    main,
+    autostart: false,
+    files: [("/var/tmp/other", "")],
+    other_programs: _ => fake_helpers.play(workshop),
+    () => {
+      start = Clock.monotonic()
+      ran = run_command("score - --out out {options}", input: plantation(plant_count))
+      outcome = TroubledRun { summary: ran.stdout.cut('\n').0, time: Clock.monotonic() - start }
+    },
+  )
+
+  outcome
+}
+
+test "four helpers with memory for fewer blocks than their limit score every pair" with scenarios {
+  ran = run_troubled(300, "--helpers {each(1, 4)}", Troubles { room: each(3, 2) })
+  expect ran.summary == "44,850 pairs scored, 0 without a score"
 }
