@@ -6,29 +6,46 @@ import ./protocol { Reply, Request }
 
 pub data Troubles {
   room: Int? = none,  // A process dies if it's sent more blocks than this at once.
+  lifetime: Int? = none,  // A process exits after this many comparisons.
+  places: Int? = none,  // Only this many processes can hold blocks, and any other dies if it tries.
 }
 
 // What the helpers of one run share.
-pub shared type Workshop { troubles: Troubles }
+pub shared port Shop = Workshop { enter, leave, take_place }
 
-pub fn Workshop.new(troubles: Troubles) -> Workshop { Workshop { troubles } }
+pub type Workshop { started: Int = 0, holders: Set<Int> = Set() }
 
-fn Workshop.can_load(self, held: Size) -> Bool { held != @troubles.room }
+pub fn Workshop.new() -> Workshop { Workshop {} }
+
+fn Workshop.enter(edit self) -> Int {
+  @started += 1
+  @started - 1
+}
+
+fn Workshop.leave(edit self, process: Int) { @holders.swap_remove(process) }
+
+fn Workshop.take_place(edit self, process: Int, places: Int?) -> Bool {
+  if @holders.size != places { @holders.add(process) }
+  @holders.has(process)
+}
 
 // Plays one process, and returns its exit code.
-pub fn play(workshop: Workshop) -> u8 {
-  serve(workshop) catch _ { return 2 }
+pub fn play(troubles: Troubles) -> u8 {
+  process = Shop.enter()
+  serve(troubles, process) catch _ {}  // Its pipes close when it's killed.
+  Shop.leave(process)
   1
 }
 
-fn serve(workshop: Workshop) {
-  var input = io.stdin(), held = Map<Block, Int>(), reply = Reply.ready
+fn serve(troubles: Troubles, process: Int) {
+  var input = io.stdin(), held = Map<Block, Int>(), reply = Reply.ready, compared = 0
   loop {
     io.write_stdout(reply.line())
+    if compared == troubles.lifetime { return }
     line = input.read_line() else return
     reply = match Request.parse(line) else panic("that isn't a request") {
       :load(block, plants, record_bytes) => {
-        if not workshop.can_load(held.size) { return }
+        if held.size == troubles.room or not Shop.take_place(process, troubles.places) { return }
         if input.fill(plants * record_bytes) < plants * record_bytes { return }
         input.skip(plants * record_bytes)
         held[block] = plants
@@ -39,6 +56,7 @@ fn serve(workshop: Workshop) {
         :dropped(block)
       }
       :compare(tile) => {
+        compared += 1
         rows = held[tile.low]
         pairs = if tile.low == tile.high { rows * (rows - 1) / 2 } else { rows * held[tile.high] }
         alike: Similarity? = Similarity { score: 1_000_000, shared_markers: 2 }

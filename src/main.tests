@@ -4,7 +4,7 @@ import io
 import random
 import sim
 import server/scenarios { CommandResult, main_host, read_file, run_command, write_file }
-import ./fake_helpers { Troubles, Workshop }
+import ./fake_helpers { Shop, Troubles, Workshop }
 import ./trials { Trial }
 
 // A load of diploid plants with two markers each, which are packed in one byte.
@@ -1283,19 +1283,20 @@ test "a cross may be repeated within one list" with scenarios {
 data TroubledRun { summary: Text = "", time: Duration = 0s }
 
 fn run_troubled(plant_count: Int, options: Str, troubles: Troubles) -> TroubledRun {
-  workshop = Workshop.new(troubles)
   var outcome = TroubledRun {}
-  scenarios.run(
-    main,
-    autostart: false,
-    files: [("/var/tmp/other", "")],
-    other_programs: _ => fake_helpers.play(workshop),
-    () => {
-      start = Clock.monotonic()
-      ran = run_command("score - --out out {options}", input: plantation(plant_count))
-      outcome = TroubledRun { summary: ran.stdout.cut('\n').0, time: Clock.monotonic() - start }
-    },
-  )
+  with Shop = Workshop.new() {
+    scenarios.run(
+      main,
+      autostart: false,
+      files: [("/var/tmp/other", "")],
+      other_programs: _ => fake_helpers.play(troubles),
+      () => {
+        start = Clock.monotonic()
+        ran = run_command("score - --out out {options}", input: plantation(plant_count))
+        outcome = TroubledRun { summary: ran.stdout.cut('\n').0, time: Clock.monotonic() - start }
+      },
+    )
+  }
 
   outcome
 }
@@ -1303,4 +1304,25 @@ fn run_troubled(plant_count: Int, options: Str, troubles: Troubles) -> TroubledR
 test "four helpers with memory for fewer blocks than their limit score every pair" with scenarios {
   ran = run_troubled(300, "--helpers {each(1, 4)}", Troubles { room: each(3, 2) })
   expect ran.summary == "44,850 pairs scored, 0 without a score"
+}
+
+type Few = Int where 0 <= it < 4
+
+// A run on blocks of two plants.
+data Shape { extra_blocks: Few, extra_helpers: Few, extra_room: Few }
+
+fn Shape.block_count(self) -> Int { 3 + 3 * @extra_blocks }
+
+fn Shape.run(self, troubles: Troubles) -> TroubledRun {
+  team = "--helpers {2 + @extra_helpers} --max-blocks {[2, 3, 4, 64][@extra_room]}"
+  run_troubled(2 * @block_count(), "--block-size 2 {team}", troubles)
+}
+
+test "more helpers lose no pair that one would score" (shape: Shape, amount: Few) with scenarios {
+  troubles = each(
+    Troubles { room: 2 + amount },
+    Troubles { lifetime: 1 + amount },
+    Troubles { places: 1 + amount },
+  )
+  expect shape.run(troubles).summary.ends_with(", 0 without a score")
 }
