@@ -128,10 +128,13 @@ plant with no scored pair, such as a failed sample or one in no eligible pair, h
 A *tile* is all the pairs between two blocks, or within one. A helper with room for c blocks keeps
 c − 1 in place and passes the later ones through its last slot, so each load serves c − 1 tiles. An
 idle helper takes half of another's remaining tiles, or repeats the one that a slow helper is stuck
-on, and the first answer counts. A tile fails only after it has cost three helpers, or if no helper
-can be started. Its last attempt is kept for a helper that has finished some comparison, as long as
-another is running that has, or still may. So if there's memory for only some of the helpers, those
-do the work, and the rest wait.
+on, and the first answer counts.
+
+A tile fails only after it has cost three helpers, or if no helper can be started. Its third attempt
+is kept for a helper that has finished some comparison, as long as another is running that has, or
+still may. So if there's memory for only some of the helpers, those do the work, and the rest wait.
+If that helper is lost too, a newly started one makes a fourth attempt, unless all three timed out.
+So helpers that have memory for two blocks, but not for `--max-blocks`, still score every pair.
 
 With `--roles` or `--ploidies`, only the plants of eligible pairs go into blocks, and only the tiles
 that have such a pair are compared. The groups with the most possible partners come first, so theirs

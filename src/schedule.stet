@@ -27,8 +27,8 @@ fn Seat.can_take_action(self) -> Bool {
   @process is :absent | :ready and @holdings.awaiting is none
 }
 
-// A tile is given up once it has cost this many helpers, and a helper is retired once it has failed
-// to start this many times in a row. Together those make every run end.
+// A tile may be given up once it has cost this many helpers, and a helper is retired once it has
+// failed to start this many times in a row. Together those make every run end.
 const max_attempts = 3
 
 pub type Schedule {
@@ -36,7 +36,8 @@ pub type Schedule {
   pub readonly ledger: Ledger,
   backlog: Backlog,
   seats: List<Seat>,
-  losses: Map<Tile, Int> = Map(),  // How many helpers were lost while they worked on each tile.
+  losses: Map<Tile, Int> = Map(),    // How many helpers were lost while they worked on each tile.
+  timeouts: Map<Tile, Int> = Map(),  // How many of those had timed out.
 }
   // No tile is ever lost: it's settled, or waiting, or in some helper's hands.
   claim every tile in @tiles {
@@ -146,7 +147,7 @@ fn Schedule.stalled_tile(self, stand_in: Helper, is_slow: [Bool]) -> Tile? {
   none
 }
 
-// If memory is short, each new process may die while the older ones are well. So a tile's last
+// If memory is short, each new process may die while the older ones are well. So a tile's third
 // attempt is kept for a process that has finished a comparison, while there is one or may yet be.
 fn Schedule.may_try(self, helper: Helper, tile: Tile) -> Bool {
   spare_attempts = @attempts_left(tile) - @seats.count(seat => seat.tile == tile)
@@ -230,22 +231,49 @@ pub fn Schedule.lose(edit self, helper: Helper, cause: Failure) {
   }
 
   // A helper that ends before it's ready has seen nothing of its tile, which isn't to blame.
+  var handed_on: Tile? = none
   if @unsettled_tile(@seats[helper]) is some(tile) {
-    if @seats[helper].process is :ready { @losses.increment(tile) }
-    @retry_or_give_up(helper, tile, cause)
+    if @seats[helper].process is :ready {
+      @losses.increment(tile)
+      if cause is :timed_out { @timeouts.increment(tile) }
+    }
+
+    if @needs_new_process(helper, tile) {
+      handed_on = tile
+    } else {
+      @retry_or_give_up(helper, tile, cause)
+    }
   }
 
-  @seats[helper].vacate()
+  @seats[helper].vacate(handed_on)
   @backlog.release(helper)
   if @seats.all(seat => seat.process is :retired) {
     @ledger.fail_all(@backlog.take_all(), :no_helper)
   }
 }
 
-fn Seat.vacate(edit self) {
+// A process may die of what it did before, as when it has memory for fewer blocks than its limit.
+// So before a tile is given up, it goes to that process's replacement, which has done nothing else.
+fn Schedule.needs_new_process(self, helper: Helper, tile: Tile) -> Bool {
+  seat = @seats[helper]
+  was_new = seat.process is :ready
+    and not seat.has_compared
+    and seat.holdings.loaded.all(block => tile.needs(block))
+  @attempts_left(tile) <= 0 and not was_new and not seat.is_on_last_start() and @can_extend(tile)
+}
+
+// Timeouts are too costly for a tile to have more than the usual number.
+fn Schedule.can_extend(self, tile: Tile) -> Bool { (@timeouts.get(tile) else 0) < max_attempts }
+
+fn Seat.is_on_last_start(self) -> Bool {
+  @process is :starting and @failed_starts + 1 >= max_attempts
+}
+
+// Leaves `tile` for the seat's next process.
+fn Seat.vacate(edit self, tile: Tile?) {
   failed_starts = if @process is :starting { @failed_starts + 1 } else { 0 }
-  process: ProcessState = if failed_starts >= max_attempts { :retired } else { :absent }
-  self = Seat { holdings: Holdings.new(@holdings.limit), process, failed_starts }
+  process: ProcessState = if @is_on_last_start() { :retired } else { :absent }
+  self = Seat { holdings: Holdings.new(@holdings.limit), process, tile, failed_starts }
 }
 
 fn Schedule.retry_or_give_up(edit self, helper: Helper, tile: Tile, cause: Failure) {
