@@ -1,13 +1,20 @@
 // Helpers for whole runs, which give every pair the same score, and go wrong in chosen ways.
 import io
+import tasks
 import ./blocks { Block }
 import ./genotype { Similarity }
 import ./protocol { Reply, Request }
+
+// After `prompt_answers`, a process takes `time` for each answer, of which `ready` is the first.
+// Processes are numbered from 0, in the order that they start.
+pub data Delay { process: Int, prompt_answers: Int, time: Duration }
 
 pub data Troubles {
   room: Int? = none,  // A process dies if it's sent more blocks than this at once.
   lifetime: Int? = none,  // A process exits after this many comparisons.
   places: Int? = none,  // Only this many processes can hold blocks, and any other dies if it tries.
+  bad_block: Block? = none,  // Any process dies if it's sent this block.
+  delays: List<Delay> = [],
 }
 
 // What the helpers of one run share.
@@ -39,12 +46,20 @@ pub fn play(troubles: Troubles) -> u8 {
 
 fn serve(troubles: Troubles, process: Int) {
   var input = io.stdin(), held = Map<Block, Int>(), reply = Reply.ready, compared = 0
+  var answers = 0
   loop {
+    for delay in troubles.delays {
+      is_due = delay.process == process and answers >= delay.prompt_answers
+      if is_due and tasks.sleep(delay.time) is not :woke { return }
+    }
+
+    answers += 1
     io.write_stdout(reply.line())
     if compared == troubles.lifetime { return }
     line = input.read_line() else return
     reply = match Request.parse(line) else panic("that isn't a request") {
       :load(block, plants, record_bytes) => {
+        if block == troubles.bad_block { return }
         if held.size == troubles.room or not Shop.take_place(process, troubles.places) { return }
         if input.fill(plants * record_bytes) < plants * record_bytes { return }
         input.skip(plants * record_bytes)

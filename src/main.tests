@@ -4,7 +4,7 @@ import io
 import random
 import sim
 import server/scenarios { CommandResult, main_host, read_file, run_command, write_file }
-import ./fake_helpers { Shop, Troubles, Workshop }
+import ./fake_helpers { Delay, Shop, Troubles, Workshop }
 import ./trials { Trial }
 
 // A load of diploid plants with two markers each, which are packed in one byte.
@@ -1325,4 +1325,10 @@ test "more helpers lose no pair that one would score" (shape: Shape, amount: Few
     Troubles { places: 1 + amount },
   )
   expect shape.run(troubles).summary.ends_with(", 0 without a score")
+}
+
+test "a hung helper and a bad block don't make the run wait for the timeout" with scenarios {
+  hang = Delay { process: 0, prompt_answers: 4, time: 24h }
+  ran = run_troubled(300, "--helpers 4", Troubles { bad_block: 5, delays: [hang] })
+  expect ran.summary == "35,778 pairs scored, 9,072 without a score" and ran.time < 10s
 }
