@@ -10,9 +10,10 @@ import ./protocol { Reply, Request }
 pub data Delay { process: Int, prompt_answers: Int, time: Duration }
 
 pub data Troubles {
-  room: Int? = none,  // A process dies if it's sent more blocks than this at once.
-  lifetime: Int? = none,  // A process exits after this many comparisons.
-  places: Int? = none,  // Only this many processes can hold blocks, and any other dies if it tries.
+  room: Int? = none,         // A process dies if it's sent more blocks than this at once.
+  lifetime: Int? = none,     // A process exits after this many comparisons.
+  places: Int? = none,       // There's memory for only this many processes,
+  spare_room: Int = 0,       // and any other dies if it's sent more blocks than this.
   bad_block: Block? = none,  // Any process dies if it's sent this block.
   delays: List<Delay> = [],
 }
@@ -59,8 +60,9 @@ fn serve(troubles: Troubles, process: Int) {
     line = input.read_line() else return
     reply = match Request.parse(line) else panic("that isn't a request") {
       :load(block, plants, record_bytes) => {
-        if block == troubles.bad_block { return }
-        if held.size == troubles.room or not Shop.take_place(process, troubles.places) { return }
+        if block == troubles.bad_block or held.size == troubles.room { return }
+        needs_place = held.size >= troubles.spare_room
+        if needs_place and not Shop.take_place(process, troubles.places) { return }
         if input.fill(plants * record_bytes) < plants * record_bytes { return }
         input.skip(plants * record_bytes)
         held[block] = plants

@@ -1332,3 +1332,50 @@ test "a hung helper and a bad block don't make the run wait for the timeout" wit
   ran = run_troubled(300, "--helpers 4", Troubles { bad_block: 5, delays: [hang] })
   expect ran.summary == "35,778 pairs scored, 9,072 without a score" and ran.time < 10s
 }
+
+type Several = Int where 0 <= it < 12
+
+// The summary's first line, if every pair has a score but those of the bad block.
+fn Shape.summary(self, bad_block: Size?) -> Text {
+  plants = 2 * @block_count()
+  failed = if bad_block is none { 0 } else { 2 * plants - 3 }
+  "{plants * (plants - 1) / 2 - failed} pairs scored, {failed} without a score"
+}
+
+data Deaths { bad_block: Several?, extra_room: Few? }
+
+fn Deaths.troubles(self, shape: Shape, delays: [Delay]) -> Troubles {
+  Troubles {
+    bad_block: @bad_block.map(block => Size(block % shape.block_count())),
+    room: @extra_room.map(extra => 2 + extra),
+    delays,
+  }
+}
+
+test "whenever helpers hang, and whatever the others die of, the run soon ends" (
+  shape: Shape,
+  deaths: Deaths,
+  first: (Several, Several),
+  second: (Several, Several),
+) with scenarios {
+  // At least one helper is left.
+  hangs = [first, second].first_items(1 + shape.extra_helpers)
+    .map(((process, prompt_answers)) => { Delay { process, prompt_answers, time: 24h } })
+
+  troubles = deaths.troubles(shape, hangs)
+  ran = shape.run(troubles)
+  expect ran.summary == shape.summary(troubles.bad_block) and ran.time < 10s
+}
+
+test "the only helper with enough memory does all the work, however slow it is" (
+  shape: Shape,
+  prompt_answers: Several,
+) with scenarios {
+  // Whichever of the first processes gets the memory is slow.
+  delays = List.filled_by(2 + shape.extra_helpers, process => {
+    Delay { process, prompt_answers: 3 + prompt_answers, time: 2500ms }
+  })
+
+  troubles = Troubles { places: 1, spare_room: each(0, 1), delays }
+  expect shape.run(troubles).summary == shape.summary(none)
+}
