@@ -131,9 +131,9 @@ idle helper takes half of another's remaining tiles, or repeats the one that a s
 on, and the first answer counts.
 
 A tile fails only after it has cost three helpers, or if no helper can be started. Its third attempt
-is kept for a helper that has finished some comparison, as long as another is running that has, or
-still may. So if there's memory for only some of the helpers, those do the work, and the rest wait.
-If that helper is lost too, a newly started one makes a fourth attempt, unless all three timed out.
+is kept for a helper that has finished a tile of as many blocks, as long as another is running that
+has, or still may. So if there's memory for only some of the helpers, those do the work, and the
+rest wait. If that helper is lost too, a new one makes a fourth attempt, unless all three timed out.
 So helpers that have memory for two blocks, but not for `--max-blocks`, still score every pair.
 
 With `--roles` or `--ploidies`, only the plants of eligible pairs go into blocks, and only the tiles

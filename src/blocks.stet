@@ -16,6 +16,10 @@ pub data Tile { low: Block, high: Block } where low <= high
 
 pub fn Tile.needs(self, block: Block) -> Bool { block == @low or block == @high }
 
+pub fn Tile.block_count(self) -> Size {
+  if @low == @high { 1 } else { 2 }
+}
+
 pub fn all_tiles(block_count: Size) -> List<Tile> {
   claim every tile: Tile {
     if tile.high < block_count { result.has(tile) }

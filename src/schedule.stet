@@ -16,7 +16,7 @@ type Seat {
   holdings: Holdings,
   process: ProcessState = :absent,
   tile: Tile? = none,
-  has_compared: Bool = false,  // Whether this process has finished a comparison.
+  most_compared: Size = 0,  // The most blocks in any tile that this process has finished.
   failed_starts: Size = 0,
 }
   claim @process is :ready or @holdings.awaiting is none
@@ -148,12 +148,14 @@ fn Schedule.stalled_tile(self, stand_in: Helper, is_slow: [Bool]) -> Tile? {
 }
 
 // If memory is short, each new process may die while the older ones are well. So a tile's third
-// attempt is kept for a process that has finished a comparison, while there is one or may yet be.
+// attempt is kept for a process that has finished a tile as large, while there is one or may yet
+// be.
 fn Schedule.may_try(self, helper: Helper, tile: Tile) -> Bool {
   spare_attempts = @attempts_left(tile) - @seats.count(seat => seat.tile == tile)
   if spare_attempts != 1 { return spare_attempts > 1 }
-  @seats[helper].has_compared or not @seats.any(seat => {
-    seat.tile != tile and (seat.has_compared or @unsettled_tile(seat) is not none)
+  own = @seats[helper].most_compared
+  own >= tile.block_count() or not @seats.any(seat => {
+    seat.tile != tile and (seat.most_compared > own or @unsettled_tile(seat) is not none)
   })
 }
 
@@ -204,7 +206,7 @@ fn Seat.accept(edit self, report: Report) -> Bool {
   if is_expected {
     @process = :ready
     @failed_starts = 0
-    if report is :compared(_, _) { @has_compared = true }
+    if report is :compared(tile, _) { @most_compared = max(@most_compared, tile.block_count()) }
   }
 
   is_expected
@@ -257,7 +259,7 @@ pub fn Schedule.lose(edit self, helper: Helper, cause: Failure) {
 fn Schedule.needs_new_process(self, helper: Helper, tile: Tile) -> Bool {
   seat = @seats[helper]
   was_new = seat.process is :ready
-    and not seat.has_compared
+    and seat.most_compared == 0
     and seat.holdings.loaded.all(block => tile.needs(block))
   @attempts_left(tile) <= 0 and not was_new and not seat.is_on_last_start() and @can_extend(tile)
 }
