@@ -130,11 +130,19 @@ c − 1 in place and passes the later ones through its last slot, so each load s
 idle helper takes half of another's remaining tiles, or repeats the one that a slow helper is stuck
 on, and the first answer counts.
 
-A tile fails only after it has cost three helpers, or if no helper can be started. Its third attempt
-is kept for a helper that has finished a tile of as many blocks, as long as another is running that
-has, or still may. So if there's memory for only some of the helpers, those do the work, and the
-rest wait. If that helper is lost too, a new one makes a fourth attempt, unless all three timed out.
-So helpers that have memory for two blocks, but not for `--max-blocks`, still score every pair.
+A tile fails only after it has cost at least three helpers, or if no helper can be started, and it
+never costs more than six.
+- Its third attempt is kept for a helper that has finished a tile of as many blocks, as long as
+  another is running that has, or still may. So if there's memory for only some of the helpers,
+  those do the work, and the rest wait.
+- If all the helpers that it's kept for are slow, a new one earns the attempt by an *audition*: it
+  compares some other tile of two blocks first. So a hung helper isn't waited for. After six
+  auditions have come to nothing, or if there's no tile for one, as in an input of two blocks, the
+  run does wait, for up to `--timeout`, since the slow helper may have all the memory.
+- If the helper that's lost on a third or later attempt had done other work, a new one tries too,
+  unless three have hung on that tile. So helpers that have memory for two blocks, but not for
+  `--max-blocks`, still score every pair. If the new one is lost, the tile fails, even if a slow
+  helper still has it.
 
 With `--roles` or `--ploidies`, only the plants of eligible pairs go into blocks, and only the tiles
 that have such a pair are compared. The groups with the most possible partners come first, so theirs
@@ -244,7 +252,7 @@ Only tested:
 - That whole runs give the same means for a shuffled input and other block sizes, and that `--mean`
   changes nothing else in the tables, the summary, the exit code or the requests to a helper.
 - That every run ends, and that the others finish the work of a helper that stalls, dies or babbles.
-  If one hangs while others keep dying, they may wait for its whole `--timeout` (see REVIEWS.md).
+  That includes one that hangs while the others die of a bad block or of short memory.
 - That healthy helpers' loads are within 15% of a lower bound, for 60 blocks, 1 or 4 helpers and
   limits of 2, 4 and 8. For 4 and 8, they're also counted on the pipes of a whole run.
 - That 20 parents among 2,000 have each block sent once, and that one helper's loads are within 20%

@@ -28,6 +28,8 @@ pub fn Backlog.is_empty(self) -> Bool {
   @routes.all(route => route.is_empty())
 }
 
+pub fn Backlog.tiles(self) -> List<Tile> { @routes.flat_map(route => route) }
+
 pub fn Backlog.route_of(self, helper: Helper) -> read Route { @routes[helper] }
 
 // Returns the tile that `next` would give this helper, if that would come from an unclaimed route.
@@ -72,6 +74,19 @@ fn Backlog.split(edit self, donor: Helper, receiver: Helper) {
   var later = replace(edit @routes[donor], [])
   @routes[donor] = later.split_off(later.size.ceil_div(2))
   @routes[receiver].append(later)
+}
+
+// Takes a tile out of its turn.
+pub fn Backlog.remove(edit self, tile: Tile) {
+  claim every other: Tile {
+    if (old self).has(other) and other != tile { @has(other) }
+  }
+
+  at = @routes.find_where(route => route.has(tile)) else panic("the tile is waiting")
+  @routes[at].retain(other => other != tile)
+
+  // A helper that claimed an empty route would find nothing to do.
+  if at >= @helper_count and @routes[at].is_empty() { _ = @routes.remove(at) }
 }
 
 // Makes `tile` the helper's next one again.

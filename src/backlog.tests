@@ -27,3 +27,9 @@ test "a released route goes whole to the next helper that needs one" {
   backlog.release(0)
   expect backlog.drain(1, nobody_slow) == "00 01 11 03 13 02 12 22 23 33"
 }
+
+test "the other tiles keep their order when some are taken out of turn" {
+  var backlog = Backlog.new(blocks.all_tiles(3), 1, 2)
+  for (low, high) in [(1, 1), (0, 2), (1, 2)] { backlog.remove(Tile { low, high }) }
+  expect backlog.drain(0, [false]) == "00 01 22"
+}

@@ -98,7 +98,7 @@ pub fn run(
     runner.end_overdue(now)
     runner.dispatch(now)
     tasks.limit_waits(stopwatch.tick, () => runner.processes.wait())
-    while take runner.processes.next() is some(event) { runner.handle(event) }
+    while take runner.processes.next() is some(event) { runner.handle(event, now) }
   }
 
   runner.processes.stop_all()
@@ -110,6 +110,10 @@ pub fn run(
 
 fn Runner.has_waited(self, helper: Helper, time: Duration, now: Duration) -> Bool {
   @asked_at.get(helper) is some(asked) and now - asked >= time
+}
+
+fn Runner.slow_helpers(self, now: Duration) -> List<Bool> {
+  List.filled_by(@options.helper_count, helper => @has_waited(helper, @options.patience, now))
 }
 
 fn Runner.end_overdue(edit self, now: Duration) {
@@ -133,8 +137,7 @@ fn Runner.dispatch(edit self, now: Duration) {
   // Whatever a helper is asked to do, its time starts then, and isn't started again.
   claim every helper, asked in @asked_at { asked == ((old @asked_at).get(helper) else now) }
 
-  is_slow =
-    List.filled_by(@options.helper_count, helper => @has_waited(helper, @options.patience, now))
+  is_slow = @slow_helpers(now)
   for helper in 0..is_slow.size {
     action = @schedule.next_action(helper, is_slow) else continue
     @asked_at[helper] = now
@@ -198,7 +201,7 @@ fn Runner.send(edit self, helper: Helper, step: Step) {
   pipes.send_more(edit @processes, @plants.records)
 }
 
-fn Runner.handle(edit self, take event: children.Event<Helper>) {
+fn Runner.handle(edit self, take event: children.Event<Helper>, now: Duration) {
   match take event {
     :output(helper, arrived) => @receive(helper, arrived) catch InvalidReply(_) {
       _ = @links.swap_remove(helper)
@@ -212,7 +215,7 @@ fn Runner.handle(edit self, take event: children.Event<Helper>) {
       Log.line("parents: helper {helper + 1} {description}")
       _ = @links.swap_remove(helper)
       _ = @asked_at.swap_remove(helper)
-      @schedule.lose(helper, cause)
+      @schedule.lose(helper, cause, @slow_helpers(now))
     }
     :error(_, _) => panic("a helper's standard error isn't piped")
   }

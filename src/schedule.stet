@@ -16,6 +16,7 @@ type Seat {
   holdings: Holdings,
   process: ProcessState = :absent,
   tile: Tile? = none,
+  audition: Tile? = none,   // A scored tile, which this process repeats to show that it can.
   most_compared: Size = 0,  // The most blocks in any tile that this process has finished.
   failed_starts: Size = 0,
 }
@@ -23,21 +24,32 @@ type Seat {
 
 spec fn Seat.owes_answer(self) -> Bool { @process is :starting or @holdings.awaiting is not none }
 
+fn Seat.can_do_any_tile(self) -> Bool { @most_compared == 2 }
+
 fn Seat.can_take_action(self) -> Bool {
   @process is :absent | :ready and @holdings.awaiting is none
 }
 
 // A tile may be given up once it has cost this many helpers, and a helper is retired once it has
-// failed to start this many times in a row. Together those make every run end.
+// failed to start this many times in a row.
 const max_attempts = 3
+
+// No tile costs more helpers than this. Together with the limit on starts, that makes every run
+// end.
+const max_losses = 6
+
+// After this many auditions, new processes wait for the slow ones, which may have all the memory.
+const max_auditions = 6
 
 pub type Schedule {
   pub readonly tiles: ProofOnly<List<Tile>>,
   pub readonly ledger: Ledger,
   backlog: Backlog,
   seats: List<Seat>,
-  losses: Map<Tile, Int> = Map(),    // How many helpers were lost while they worked on each tile.
+  losses: Map<Tile, Int> = Map(),  // How many helpers were lost while they worked on each tile.
   timeouts: Map<Tile, Int> = Map(),  // How many of those had timed out.
+  auditions: Size = 0,  // How many have begun since a process that could do any tile was lost.
+  last_block: Block,
 }
   // No tile is ever lost: it's settled, or waiting, or in some helper's hands.
   claim every tile in @tiles {
@@ -79,6 +91,7 @@ pub fn Schedule.new(tiles: List<Tile>, helper_count: Count, limit: BlockLimit) -
     ledger: Ledger.new(),
     backlog: Backlog.new(tiles, helper_count, limit),
     seats: List.filled(helper_count, Seat { holdings: Holdings.new(limit) }),
+    last_block: tiles.max_by(tile => tile.high)?.high else 0,
   }
 }
 
@@ -119,12 +132,9 @@ pub fn Schedule.next_action(edit self, helper: Helper, is_slow: [Bool]) -> Actio
   }
 
   if not @seats[helper].can_take_action() { return none }
-  is_held_back = @backlog.next_unclaimed(helper) is some(first) and not @may_try(helper, first)
-  tile = try (@unsettled_tile(@seats[helper])
-    else (if is_held_back { none } else { @backlog.next(helper, is_slow) })
-    else @stalled_tile(helper, is_slow))
+  tile =
+    try (@seats[helper].audition else @unsettled_tile(@seats[helper]) else @assign(helper, is_slow))
   edit seat = @seats[helper]
-  seat.tile = tile
   if seat.process is :absent {
     seat.process = :starting
     return :start
@@ -133,9 +143,32 @@ pub fn Schedule.next_action(edit self, helper: Helper, is_slow: [Bool]) -> Actio
   :send(seat.holdings.request(tile, @backlog.route_of(helper)))
 }
 
+// Finds a tile for a helper that has nothing to do.
+fn Schedule.assign(edit self, helper: Helper, is_slow: [Bool]) -> Tile? {
+  proved require @unsettled_tile(@seats[helper]) is none
+
+  is_held_back = @backlog.next_unclaimed(helper) is some(first) and not @may_try(helper, first)
+  waiting = if is_held_back { none } else { @backlog.next(helper, is_slow) }
+  if (waiting else @stalled_tile(helper, is_slow)) is some(tile) {
+    @seats[helper].tile = tile
+    return tile
+  }
+
+  if not @needs_audition(is_slow) { return none }
+  tile = try @audition_tile()
+  @auditions += 1
+  if @ledger.is_settled(tile) {
+    @seats[helper].audition = tile
+  } else {
+    @backlog.remove(tile)
+    @seats[helper].tile = tile
+  }
+
+  tile
+}
+
 // Returns a tile that only slow helpers are working on. They carry on beside the helper that stands
-// in for them, and the first answer counts. Each stand-in uses an attempt, or helpers could take
-// turns for ever on a tile that hangs them all.
+// in for them, and the first answer counts.
 fn Schedule.stalled_tile(self, stand_in: Helper, is_slow: [Bool]) -> Tile? {
   for seat in @seats {
     tile = @unsettled_tile(seat) else continue
@@ -151,12 +184,44 @@ fn Schedule.stalled_tile(self, stand_in: Helper, is_slow: [Bool]) -> Tile? {
 // attempt is kept for a process that has finished a tile as large, while there is one or may yet
 // be.
 fn Schedule.may_try(self, helper: Helper, tile: Tile) -> Bool {
-  spare_attempts = @attempts_left(tile) - @seats.count(seat => seat.tile == tile)
-  if spare_attempts != 1 { return spare_attempts > 1 }
+  workers = @seats.count(seat => seat.tile == tile)
+  spare_attempts = @attempts_left(tile) - workers
+  if spare_attempts > 1 { return true }
   own = @seats[helper].most_compared
-  own >= tile.block_count() or not @seats.any(seat => {
+  if own >= tile.block_count() { return @can_add_worker(tile, workers) }
+  spare_attempts == 1 and not @seats.any(seat => {
     seat.tile != tile and (seat.most_compared > own or @unsettled_tile(seat) is not none)
   })
+}
+
+// Each of the tile's workers may yet be lost, or time out. Without the limit on timeouts, helpers
+// would take long turns on a tile that hangs them all.
+fn Schedule.can_add_worker(self, tile: Tile, workers: Int) -> Bool {
+  (@losses.get(tile) else 0) + workers < max_losses
+    and (@timeouts.get(tile) else 0) + workers < max_attempts
+}
+
+// A slow helper that a tile is kept for may be hung, or may be the only one with enough memory. So
+// if there's no other to wait for, a new process earns the attempt, by comparing another tile.
+fn Schedule.needs_audition(self, is_slow: [Bool]) -> Bool {
+  for helper, seat in @seats {
+    is_working = (seat.audition else @unsettled_tile(seat)) is not none
+    if (is_working or seat.can_do_any_tile()) and not is_slow[helper] { return false }
+  }
+
+  @auditions < max_auditions
+}
+
+// An audition needs two full blocks, so it avoids the last one unless there's hardly any choice. A
+// tile with scores is known to be harmless. If there's none, each audition tries a different one.
+fn Schedule.audition_tile(self) -> Tile? {
+  end = max(@last_block, 3)
+  for tile, outcome in @ledger.outcomes {
+    if tile.low < tile.high < end and outcome is :scored(_) { return tile }
+  }
+
+  untried = @backlog.tiles().filter(tile => tile.low < tile.high < end and not @losses.has(tile))
+  untried.get(untried.size * @auditions / max_auditions)
 }
 
 // Returns false, and changes nothing, if the report isn't the answer that the helper owed.
@@ -206,7 +271,10 @@ fn Seat.accept(edit self, report: Report) -> Bool {
   if is_expected {
     @process = :ready
     @failed_starts = 0
-    if report is :compared(tile, _) { @most_compared = max(@most_compared, tile.block_count()) }
+    if report is :compared(tile, _) {
+      @most_compared = max(@most_compared, tile.block_count())
+      @audition = none
+    }
   }
 
   is_expected
@@ -214,7 +282,7 @@ fn Seat.accept(edit self, report: Report) -> Bool {
 
 // Records that the helper's process has ended, and offers its unfinished work to every helper,
 // including its own replacement.
-pub fn Schedule.lose(edit self, helper: Helper, cause: Failure) {
+pub fn Schedule.lose(edit self, helper: Helper, cause: Failure, is_slow: [Bool]) {
   require @seats[helper].process is :starting | :ready
 
   // Nothing that the old process loaded is taken to be in the new one.
@@ -238,12 +306,13 @@ pub fn Schedule.lose(edit self, helper: Helper, cause: Failure) {
     if @seats[helper].process is :ready {
       @losses.increment(tile)
       if cause is :timed_out { @timeouts.increment(tile) }
+      if @seats[helper].can_do_any_tile() { @auditions = 0 }
     }
 
     if @needs_new_process(helper, tile) {
       handed_on = tile
     } else {
-      @retry_or_give_up(helper, tile, cause)
+      @retry_or_give_up(helper, tile, cause, is_slow)
     }
   }
 
@@ -261,11 +330,12 @@ fn Schedule.needs_new_process(self, helper: Helper, tile: Tile) -> Bool {
   was_new = seat.process is :ready
     and seat.most_compared == 0
     and seat.holdings.loaded.all(block => tile.needs(block))
-  @attempts_left(tile) <= 0 and not was_new and not seat.is_on_last_start() and @can_extend(tile)
+  others = @seats.count(worker => worker.tile == tile) - 1
+  @attempts_left(tile) <= 0
+    and not was_new
+    and not seat.is_on_last_start()
+    and @can_add_worker(tile, others)
 }
-
-// Timeouts are too costly for a tile to have more than the usual number.
-fn Schedule.can_extend(self, tile: Tile) -> Bool { (@timeouts.get(tile) else 0) < max_attempts }
 
 fn Seat.is_on_last_start(self) -> Bool {
   @process is :starting and @failed_starts + 1 >= max_attempts
@@ -278,7 +348,13 @@ fn Seat.vacate(edit self, tile: Tile?) {
   self = Seat { holdings: Holdings.new(@holdings.limit), process, tile, failed_starts }
 }
 
-fn Schedule.retry_or_give_up(edit self, helper: Helper, tile: Tile, cause: Failure) {
+fn Schedule.retry_or_give_up(
+  edit self,
+  helper: Helper,
+  tile: Tile,
+  cause: Failure,
+  is_slow: [Bool],
+) {
   claim identical(@seats, old @seats) and identical(@losses, old @losses)
   claim @ledger.is_settled(tile)
     or @backlog.has(tile)
@@ -287,15 +363,14 @@ fn Schedule.retry_or_give_up(edit self, helper: Helper, tile: Tile, cause: Failu
     (old @ledger).is_settled(other) or outcome == :failed(cause)
   }
 
+  // Another helper may still finish the tile, but after its last attempt a slow one isn't waited
+  // for.
+  can_retry = @attempts_left(tile) > 0
   for other, seat in @seats {
-    if other != helper and seat.tile == tile { return }  // That helper may still finish it.
+    if other != helper and seat.tile == tile and (can_retry or not is_slow[other]) { return }
   }
 
-  if @attempts_left(tile) > 0 {
-    @backlog.put_back(helper, tile)
-  } else {
-    @ledger.settle(tile, :failed(cause))
-  }
+  if can_retry { @backlog.put_back(helper, tile) } else { @ledger.settle(tile, :failed(cause)) }
 }
 
 fn Schedule.attempts_left(self, tile: Tile) -> Int { max_attempts - (@losses.get(tile) else 0) }

@@ -19,6 +19,7 @@ type Team {
   helpers: List<FakeHelper>,
   loads: Int = 0,
   answers: List<Tile> = [],
+  abandoned: Set<Tile> = Set(),  // The tiles that failed while slow helpers were comparing them.
 }
 
 fn Team.new(block_count: Size, helper_count: Count, limit: BlockLimit) -> Team {
@@ -79,7 +80,15 @@ fn Team.stall(edit self, helper: Helper) {
 fn Team.kill(edit self, helper: Helper, cause: Failure) {
   if not @helpers[helper].is_running { return }
   @helpers[helper] = FakeHelper {}
-  @schedule.lose(helper, cause)
+  failed_before = @failures()
+  @schedule.lose(helper, cause, @helpers.map(other => other.is_slow))
+  for fake in @helpers {
+    some(:send(:compare(tile))) = fake.owed else continue
+    if @failures().has(tile) and not failed_before.has(tile) {
+      expect fake.is_slow
+      @abandoned.add(tile)
+    }
+  }
 }
 
 fn Team.failures(self) -> Map<Tile, Failure> {
@@ -99,13 +108,14 @@ fn Team.finish_with(edit self, act: fn(edit Team, Helper)) {
   }
 
   expect @schedule.ledger.outcomes.size == @tiles.size
+  expect @schedule.losses.all((_, count) => count <= 6)
   for tile, outcome in @schedule.ledger.outcomes {
     expect @tiles.has(tile)
 
-    // The first answer is the one that counts, and no answer is lost to a failure.
+    // The first answer is the one that counts, and only a slow one can be lost to a failure.
     match outcome {
       :scored(offset) => { expect @answers.find(tile) == offset }
-      :failed(_) => { expect not @answers.has(tile) }
+      :failed(_) => { expect not @answers.has(tile) or @abandoned.has(tile) }
     }
   }
 }
@@ -285,6 +295,22 @@ test "a tile that hangs every helper is tried three times, and then given up" {
 type Few = Int where 0 <= it < 4
 type Event = answer(Few, times: Few) | stall(Few) | kill(Few)
 
+fn Team.play(edit self, events: [Event], rounds: Int) {
+  for _ in 0..rounds {
+    for event in events {
+      @dispatch()
+      match event {
+        :answer(helper, times) => for _ in 0..=times {
+          @answer(helper)
+          @dispatch()
+        }
+        :stall(helper) => @stall(helper)
+        :kill(helper) => @kill(helper, :died)
+      }
+    }
+  }
+}
+
 test "whatever the helpers do, and in any order, each tile gets one outcome" (
   extra_blocks: Few,
   extra_room: Few,
@@ -300,22 +326,15 @@ test "whatever the helpers do, and in any order, each tile gets one outcome" (
   }
 
   var team = Team.for_tiles(tiles, 4, 2 + extra_room)
-  for _ in 0..=4 * repeats {
-    for event in events {
-      team.dispatch()
-      match event {
-        :answer(helper, times) => for _ in 0..=times {
-          team.answer(helper)
-          team.dispatch()
-        }
-        :stall(helper) => team.stall(helper)
-        :kill(helper) => team.kill(helper, :died)
-      }
-    }
-  }
-
+  team.play(events, 4 * repeats + 1)
   team.finish()
   if not events.any(event => event is :kill(_)) { expect team.failures().is_empty() }
+}
+
+test "a tile doesn't fail while a healthy helper auditions on it" {
+  var team = Team.for_tiles(blocks.all_tiles(3).filter(tile => tile.low != tile.high), 4, 2)
+  team.play([:answer(1, 0), :kill(1), :stall(1), :kill(0), :stall(2), :kill(2)], 9)
+  team.finish()
 }
 
 test "one healthy helper, however slow, saves every tile from those that can't compare" (
