@@ -1379,3 +1379,11 @@ test "the only helper with enough memory does all the work, however slow it is" 
   troubles = Troubles { places: 1, spare_room: each(0, 1), delays }
   expect shape.run(troubles).summary == shape.summary(none)
 }
+
+test "idle helpers take over from one that's slow, though each answer is within --patience"
+    with scenarios {
+  slow = Delay { process: each(0, 3), prompt_answers: 0, time: 1500ms }
+  options = "--block-size 2 --helpers 4 --max-blocks {each(4, 16, 64)}"
+  ran = run_troubled(125, options, Troubles { delays: [slow] })
+  expect ran.summary == "7,750 pairs scored, 0 without a score" and ran.time < 10s
+}
