@@ -1280,7 +1280,7 @@ test "a cross may be repeated within one list" with scenarios {
   })
 }
 
-data TroubledRun { summary: Text = "", time: Duration = 0s }
+data TroubledRun { summary: Text = "", loads: Int = 0, losses: Int = 0, time: Duration = 0s }
 
 fn run_troubled(plant_count: Int, options: Str, troubles: Troubles) -> TroubledRun {
   var outcome = TroubledRun {}
@@ -1293,7 +1293,14 @@ fn run_troubled(plant_count: Int, options: Str, troubles: Troubles) -> TroubledR
       () => {
         start = Clock.monotonic()
         ran = run_command("score - --out out {options}", input: plantation(plant_count))
-        outcome = TroubledRun { summary: ran.stdout.cut('\n').0, time: Clock.monotonic() - start }
+        [summary, traffic] = ran.stdout.lines() else panic("the run failed: {ran.stderr}")
+        loads = traffic.words().list()[2].replace(",", "").to_int() else panic("that's the loads")
+        outcome = TroubledRun {
+          summary,
+          loads,
+          losses: ran.stderr.lines().size,
+          time: Clock.monotonic() - start,
+        }
       },
     )
   }
@@ -1386,4 +1393,39 @@ test "idle helpers take over from one that's slow, though each answer is within 
   options = "--block-size 2 --helpers 4 --max-blocks {each(4, 16, 64)}"
   ran = run_troubled(125, options, Troubles { delays: [slow] })
   expect ran.summary == "7,750 pairs scored, 0 without a score" and ran.time < 10s
+}
+
+test "whenever helpers slow down, and by however much, the run soon ends" (
+  shape: Shape,
+  deaths: Deaths,
+  first: (Several, Several, Few),
+  second: (Several, Several, Few),
+) with scenarios {
+  // At least one helper is quick.
+  delays = [first, second].first_items(1 + shape.extra_helpers)
+    .map(((process, prompt_answers, pace)) => {
+      Delay { process, prompt_answers, time: [1900ms, 400ms, 2500ms, 24h][pace] }
+    })
+
+  troubles = deaths.troubles(shape, delays)
+  ran = shape.run(troubles)
+  expect ran.summary == shape.summary(troubles.bad_block) and ran.time < 10s
+}
+
+test "equally slow helpers' loads stay near the fewest possible" with scenarios {
+  (block_count, limit) = (60, each(4, 8))
+  delays = List.filled_by(4, process => Delay { process, prompt_answers: 0, time: 1s })
+  options = "--block-size 1 --helpers 4 --max-blocks {limit}"
+  fewest = (block_count * (block_count - 1) / 2).ceil_div(limit - 1)
+  expect run_troubled(block_count, options, Troubles { delays }).loads <= fewest * 115 / 100
+}
+
+test "new processes that have no memory soon stop trying to take over" with scenarios {
+  delays = List.filled_by(4, process => Delay { process, prompt_answers: 2, time: 100ms })
+  options = "--block-size 1 --helpers {each(2, 4)} --max-blocks {each(4, 64)}"
+  [hasty, patient] = ["2s", "1h"].map(patience => {
+    run_troubled(20, "{options} --patience {patience}", Troubles { places: 1, delays })
+  }) else panic("there are two runs")
+
+  expect hasty.summary == patient.summary and hasty.losses <= patient.losses + 6
 }
