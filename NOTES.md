@@ -1,16 +1,11 @@
 # Notes
 
 ## Open questions
-- What should `--mean` give a plant if some of its eligible pairs have no score? The ticket divides
-  by the number of eligible pairs, which would read each missing score as zero, against rule 2: a
-  failed sample would get 0.000000 and be named the least related. So for now the mean is over the
-  pairs that have a score, and is `NA` if none has. It can then rest on few pairs, which
-  `unscored_partners` shows and the summary doesn't. The other choice is `NA` if any score is
-  missing, but then one failed sample would take away the mean of every plant it's paired with.
+None.
 
 ## Rules that must always hold
-1. Every eligible pair has exactly one score or one stated failure, whatever the helpers do, and no
-   other pair appears in either table.
+1. Every run ends, with exactly one score or one stated failure for each eligible pair, whatever the
+   helpers do, and no other pair appears in either table.
 2. A missing score is never read as zero, never makes a plant a least related partner, and never
    counts toward a mean.
 3. No helper is asked to hold more blocks than its limit.
@@ -35,6 +30,8 @@
     more of the helpers.
 15. No table is written from a file that was seen to change while it was read, or with an option's
     value silently dropped.
+16. A slow or hung helper holds up work that healthy helpers could do for only a few times
+    `--patience`, whatever `--max-blocks` and `--timeout` are.
 
 ## Other rules
 - Two different plants are an eligible pair if one can be the seed parent and the other the pollen

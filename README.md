@@ -63,7 +63,7 @@ disk's clock as the write before. Standard input and pipes aren't checked.
 | `--helpers N` | one for each CPU | How many helpers to run |
 | `--max-blocks N` | 4 | How many blocks a helper may hold |
 | `--block-size N` | 32 | How many plants are in a block |
-| `--patience TIME` | 2s | Idle helpers take over from one whose answer takes this long |
+| `--patience TIME` | 2s | Idle helpers take over from one that holds them up this long |
 | `--timeout TIME` | 10m | A helper whose answer takes this long is killed and replaced |
 | `--helper-program PROGRAM` | built in | Another helper to run |
 
@@ -127,8 +127,11 @@ plant with no scored pair, such as a failed sample or one in no eligible pair, h
 ## How the work is planned
 A *tile* is all the pairs between two blocks, or within one. A helper with room for c blocks keeps
 c − 1 in place and passes the later ones through its last slot, so each load serves c − 1 tiles. An
-idle helper takes half of another's remaining tiles, or repeats the one that a slow helper is stuck
-on, and the first answer counts.
+idle helper takes half of another's remaining tiles, if that's worth the extra loads.
+
+A helper is *slow* if one answer takes it `--patience`, or if it's still busy that long after a
+helper over twice as quick, or one that isn't started yet, had nothing to do. Idle helpers then take
+all its remaining tiles, and repeat the one that it's on. The first answer counts.
 
 A tile fails only after it has cost at least three helpers, or if no helper can be started, and it
 never costs more than six.
@@ -149,8 +152,8 @@ that have such a pair are compared. The groups with the most possible partners c
 are the blocks that stay in place. Where it saves loads, a group is moved along so that it begins a
 new set of c − 1 blocks, and other plants fill the gap.
 
-In src/, `placement`, `routes`, `backlog`, `holdings`, `ledger` and `schedule` make those decisions
-without any input or output. `runner` and `link` handle the processes and pipes.
+In src/, `placement`, `routes`, `backlog`, `holdings`, `ledger`, `paces` and `schedule` make those
+decisions without any input or output. `runner` and `link` handle the processes and pipes.
 
 ## Writing a helper
 A helper is started as `PROGRAM helper --max-blocks N`, and can't be kept in `$TMPDIR` or /var/tmp.
@@ -223,7 +226,8 @@ Proved of the helpers' work:
   a failure, in whatever order helpers answer, stall or die. An outcome is never replaced.
 - A tile gets scores only from the answer to a comparison that was asked for. It fails only after
   the schedule has counted three helpers lost on it, or has given up starting any. Noticing a loss,
-  the reason that's stated, when to give up and who gets the last attempt are only tested.
+  the reason that's stated, when to give up, the limit of six and who gets each attempt are only
+  tested.
 - The limit that the schedule keeps to is the user's `--max-blocks`, and so is the one that any
   helper is told.
 - The schedule keeps a list of the blocks that each helper holds, and adds one only when that helper
@@ -252,7 +256,11 @@ Only tested:
 - That whole runs give the same means for a shuffled input and other block sizes, and that `--mean`
   changes nothing else in the tables, the summary, the exit code or the requests to a helper.
 - That every run ends, and that the others finish the work of a helper that stalls, dies or babbles.
-  That includes one that hangs while the others die of a bad block or of short memory.
+  With one or two helpers hung or slow, small runs end within five times `--patience`, even while
+  the others die of a bad block or of short memory.
+- That more helpers lose no pair that one would score, if each has memory for two blocks, or exits
+  after a few comparisons, or if there's memory for only some of them.
+- That an input that changes while it's read is refused, and so is a repeated option.
 - That healthy helpers' loads are within 15% of a lower bound, for 60 blocks, 1 or 4 helpers and
   limits of 2, 4 and 8. For 4 and 8, they're also counted on the pipes of a whole run.
 - That 20 parents among 2,000 have each block sent once, and that one helper's loads are within 20%

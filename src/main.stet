@@ -44,7 +44,7 @@ data ScoreOptions {
   helpers: Count?,               // how many helpers to run, if not one for each CPU
   max_blocks: BlockLimit = 4,    // how many blocks a helper may hold
   block_size: Count = 32,        // how many plants are in a block
-  patience: Wait = 2s,           // share a helper's work out if an answer takes this long
+  patience: Wait = 2s,           // share a helper's work out if it holds others up this long
   timeout: Wait = 10m,           // replace a helper if an answer takes this long
   helper_program: cli.Setting?,  // the helper to run, if not this program's own
 }

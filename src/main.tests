@@ -486,10 +486,11 @@ fn first_helper_taking(answer_time: Duration, last_answer_time: Duration) -> Scr
 
 const two_blocks = "score plants.csv --out out --block-size 2 --max-blocks 2"
 
-test "a helper that's idle, or answers each request in time, is left alone" with scenarios {
+test "a helper that's idle, or keeps within both --timeout and --patience, is left alone"
+    with scenarios {
   in_garden(() => {
     Exec.register_once("/proc/self/exe", first_helper_taking(19s, 19s))
-    ran = run_command("{two_blocks} --helpers 2 --patience 20s --timeout 20s")
+    ran = run_command("{two_blocks} --helpers 2 --patience 100s --timeout 20s")
     expect ran.exit_code == 0 and ran.stderr == ""
     expect Exec.calls.size == 2 and Exec.stdin_of(1).count("compare") == 1
     expect rows_of("out/scores.csv") == garden_scores
@@ -523,7 +524,7 @@ test "a pause of any length, during any request, costs no helper" with scenarios
   in_garden(() => {
     Exec.register_once("/proc/self/exe", first_helper_taking(10s, 10s))
     (start, length) = (10s * each(0..5) + each(1ms, 9s), each(1s, 15s, 1h))
-    ran = run_with_pause("{two_blocks} --helpers 2 --patience 20s --timeout 20s", start, length)
+    ran = run_with_pause("{two_blocks} --helpers 2 --patience 55s --timeout 20s", start, length)
     expect ran.exit_code == 0 and ran.stderr == ""
     expect Exec.calls.size == 2 and Exec.stdin_of(1).count("compare") == 1
     expect rows_of("out/scores.csv") == garden_scores
@@ -550,11 +551,15 @@ test "a helper that works does the tile whose new helpers keep dying" with scena
       :stdout("scores 1 1 750000:3\n"),
       :read_to_end,
     ])
+
+    // Once the healthy helper has lagged, two new processes try each of its two tiles as well.
+    (patience, losses) = each(("6s", 2), ("2s", 6))
     Exec.register_once("cramped", healthy)
     Exec.register("cramped", Script { steps: [:stdout("ready\n"), :read_until("load")], code: 1 })
-    ran = run_command("{two_blocks} --helpers 2 --helper-program cramped")
+    ran = run_command("{two_blocks} --helpers 2 --helper-program cramped --patience {patience}")
     expect rows_of("out/scores.csv") == garden_scores
-    expect ran.exit_code == 0 and ran.stderr == "parents: helper 2 exited with code 1\n".repeat(2)
+    expect ran.exit_code == 0
+      and ran.stderr == "parents: helper 2 exited with code 1\n".repeat(losses)
   })
 }
 
@@ -1412,6 +1417,11 @@ test "whenever helpers slow down, and by however much, the run soon ends" (
   expect ran.summary == shape.summary(troubles.bad_block) and ran.time < 10s
 }
 
+test "the helper that takes over may turn out to be slow too" with scenarios {
+  delays = List.filled_by(2, process => Delay { process, prompt_answers: 0, time: 1900ms })
+  expect run_troubled(6, "--block-size 2 --helpers 3", Troubles { delays }).time < 10s
+}
+
 test "equally slow helpers' loads stay near the fewest possible" with scenarios {
   (block_count, limit) = (60, each(4, 8))
   delays = List.filled_by(4, process => Delay { process, prompt_answers: 0, time: 1s })
@@ -1422,10 +1432,13 @@ test "equally slow helpers' loads stay near the fewest possible" with scenarios 
 
 test "new processes that have no memory soon stop trying to take over" with scenarios {
   delays = List.filled_by(4, process => Delay { process, prompt_answers: 2, time: 100ms })
-  options = "--block-size 1 --helpers {each(2, 4)} --max-blocks {each(4, 64)}"
+  (helper_count, places) = each((2, 1), (4, 1), (4, 2))
+  options = "--block-size 1 --helpers {helper_count} --max-blocks {each(4, 64)}"
   [hasty, patient] = ["2s", "1h"].map(patience => {
-    run_troubled(20, "{options} --patience {patience}", Troubles { places: 1, delays })
+    run_troubled(20, "{options} --patience {patience}", Troubles { places, delays })
   }) else panic("there are two runs")
 
-  expect hasty.summary == patient.summary and hasty.losses <= patient.losses + 6
+  // There are six auditions, and two attempts on each part of a route that's taken over.
+  expect hasty.losses <= patient.losses + 6 + 2 * (helper_count - places)
+  expect hasty.summary == "190 pairs scored, 0 without a score"
 }

@@ -11,6 +11,7 @@ import ./genotype { Similarity }
 import ./holdings { Step }
 import ./ledger { Failure }
 import ./link { InvalidReply, Link }
+import ./paces { Paces }
 import ./placement { Placement }
 import ./plants { Plants }
 import ./protocol { Reply }
@@ -36,6 +37,7 @@ unique type Runner {
   placement: Placement,
   scores: ScoreFile,
   schedule: Schedule,
+  paces: Paces,
   processes: Children<Helper>,
   links: Map<Helper, Link> = Map(),         // A helper that's being stopped has none.
   asked_at: Map<Helper, Duration> = Map(),  // Times are by the run's stopwatch.
@@ -88,6 +90,7 @@ pub fn run(
     placement: placed,
     scores: ScoreFile { file: scratch },
     schedule: Schedule.new(placed.tiles(pairs), options.helper_count, options.max_blocks),
+    paces: Paces.new(options.helper_count),
     processes: Children<Helper>.new(link.piece_bytes),
   }
 
@@ -98,7 +101,8 @@ pub fn run(
     runner.end_overdue(now)
     runner.dispatch(now)
     tasks.limit_waits(stopwatch.tick, () => runner.processes.wait())
-    while take runner.processes.next() is some(event) { runner.handle(event, now) }
+    woken_at = watch.elapsed()
+    while take runner.processes.next() is some(event) { runner.handle(event, woken_at) }
   }
 
   runner.processes.stop_all()
@@ -112,8 +116,13 @@ fn Runner.has_waited(self, helper: Helper, time: Duration, now: Duration) -> Boo
   @asked_at.get(helper) is some(asked) and now - asked >= time
 }
 
+// A helper that only lags is left alone if the others have shown that they'd die taking over.
 fn Runner.slow_helpers(self, now: Duration) -> List<Bool> {
-  List.filled_by(@options.helper_count, helper => @has_waited(helper, @options.patience, now))
+  has_relief = @schedule.has_relief()
+  List.filled_by(@options.helper_count, helper => {
+    @has_waited(helper, @options.patience, now)
+      or (@paces.has_lagged(helper, @options.patience, now) and has_relief)
+  })
 }
 
 fn Runner.end_overdue(edit self, now: Duration) {
@@ -146,6 +155,8 @@ fn Runner.dispatch(edit self, now: Duration) {
       :send(step) => @send(helper, step)
     }
   }
+
+  @paces.note_idle(@asked_at, now)
 }
 
 fn Options.command(self) -> Command {
@@ -203,7 +214,7 @@ fn Runner.send(edit self, helper: Helper, step: Step) {
 
 fn Runner.handle(edit self, take event: children.Event<Helper>, now: Duration) {
   match take event {
-    :output(helper, arrived) => @receive(helper, arrived) catch InvalidReply(_) {
+    :output(helper, arrived) => @receive(helper, arrived, now) catch InvalidReply(_) {
       _ = @links.swap_remove(helper)
       @processes.stop(helper)
     }
@@ -214,14 +225,15 @@ fn Runner.handle(edit self, take event: children.Event<Helper>, now: Duration) {
       (cause, description) = explain(ending.status)
       Log.line("parents: helper {helper + 1} {description}")
       _ = @links.swap_remove(helper)
-      _ = @asked_at.swap_remove(helper)
       @schedule.lose(helper, cause, @slow_helpers(now))
+      _ = @asked_at.swap_remove(helper)
+      @paces.note_loss(helper)
     }
     :error(_, _) => panic("a helper's standard error isn't piped")
   }
 }
 
-fn Runner.receive(edit self, helper: Helper, take arrived: List<u8>) {
+fn Runner.receive(edit self, helper: Helper, take arrived: List<u8>, now: Duration) {
   // The schedule is told only what the reply that was just read says.
   claim before Schedule.accept(_, reporter, report) {
     reporter == helper and last Link.next_reply(_, _) returned some(reply) and match report {
@@ -235,7 +247,7 @@ fn Runner.receive(edit self, helper: Helper, take arrived: List<u8>) {
   if not @links.has(helper) { return }
   while @links[helper].next_reply(edit arrived) is some(reply) {
     if not @schedule.accept(helper, @report_for(reply)) { fail InvalidReply {} }
-    _ = @asked_at.swap_remove(helper)
+    if @asked_at.swap_remove(helper) is some(asked) { @paces.note_answer(helper, now - asked) }
   }
 }
 

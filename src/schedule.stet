@@ -107,7 +107,7 @@ fn Schedule.unsettled_tile(self, seat: Seat) -> Tile? {
 }
 
 // Returns none if the helper is busy, or there's nothing for it to do at present. `is_slow` says
-// which helpers have owed an answer for longer than the user is willing to wait.
+// which helpers have held the run up for longer than the user is willing to wait.
 pub fn Schedule.next_action(edit self, helper: Helper, is_slow: [Bool]) -> Action? {
   claim identical(@ledger, old @ledger) and identical(@losses, old @losses)
 
@@ -148,8 +148,12 @@ fn Schedule.assign(edit self, helper: Helper, is_slow: [Bool]) -> Tile? {
   proved require @unsettled_tile(@seats[helper]) is none
 
   is_held_back = @backlog.next_unclaimed(helper) is some(first) and not @may_try(helper, first)
-  waiting = if is_held_back { none } else { @backlog.next(helper, is_slow) }
-  if (waiting else @stalled_tile(helper, is_slow)) is some(tile) {
+  @seats[helper].tile = if is_held_back { none } else { @backlog.next(helper, is_slow) }
+  if @seats[helper].tile is some(tile) { return tile }
+
+  if @stalled_tile(helper, is_slow) is some(tile) {
+    // For a new process, standing in is an audition too.
+    if not @seats[helper].can_do_any_tile() { @auditions += 1 }
     @seats[helper].tile = tile
     return tile
   }
@@ -210,6 +214,11 @@ fn Schedule.needs_audition(self, is_slow: [Bool]) -> Bool {
   }
 
   @auditions < max_auditions
+}
+
+// Whether any helper is likely to be able to take work over from another.
+pub fn Schedule.has_relief(self) -> Bool {
+  @auditions < max_auditions or @seats.any(seat => seat.can_do_any_tile() and seat.tile is none)
 }
 
 // An audition needs two full blocks, so it avoids the last one unless there's hardly any choice. A
