@@ -1354,12 +1354,13 @@ fn Shape.summary(self, bad_block: Size?) -> Text {
   "{plants * (plants - 1) / 2 - failed} pairs scored, {failed} without a score"
 }
 
-data Deaths { bad_block: Several?, extra_room: Few? }
+data Deaths { bad_block: Several?, extra_room: Few?, extra_lifetime: Few? }
 
 fn Deaths.troubles(self, shape: Shape, delays: [Delay]) -> Troubles {
   Troubles {
     bad_block: @bad_block.map(block => Size(block % shape.block_count())),
     room: @extra_room.map(extra => 2 + extra),
+    lifetime: @extra_lifetime.map(extra => 1 + extra),
     delays,
   }
 }
@@ -1377,6 +1378,22 @@ test "whenever helpers hang, and whatever the others die of, the run soon ends" 
   troubles = deaths.troubles(shape, hangs)
   ran = shape.run(troubles)
   expect ran.summary == shape.summary(troubles.bad_block) and ran.time < 10s
+}
+
+test "a tile that has cost one helper can still be an audition" with scenarios {
+  delays = [(2, 0), (0, 3)].map(((process, prompt_answers)) => Delay {
+    process,
+    prompt_answers,
+    time: 24h,
+  })
+
+  ran = run_troubled(6, "--block-size 2 --helpers 3 --max-blocks 3", Troubles {
+    bad_block: 2,
+    lifetime: 1,
+    delays,
+  })
+
+  expect ran.summary == "6 pairs scored, 9 without a score" and ran.time < 10s
 }
 
 test "the only helper with enough memory does all the work, however slow it is" (

@@ -222,15 +222,15 @@ pub fn Schedule.has_relief(self) -> Bool {
 }
 
 // An audition needs two full blocks, so it avoids the last one unless there's hardly any choice. A
-// tile with scores is known to be harmless. If there's none, each audition tries a different one.
+// tile with scores is known to be harmless. If there's none, auditions are spread over the others.
 fn Schedule.audition_tile(self) -> Tile? {
   end = max(@last_block, 3)
   for tile, outcome in @ledger.outcomes {
     if tile.low < tile.high < end and outcome is :scored(_) { return tile }
   }
 
-  untried = @backlog.tiles().filter(tile => tile.low < tile.high < end and not @losses.has(tile))
-  untried.get(untried.size * @auditions / max_auditions)
+  spare = @backlog.tiles().filter(tile => tile.low < tile.high < end and @attempts_left(tile) > 1)
+  spare.get(spare.size * @auditions / max_auditions)
 }
 
 // Returns false, and changes nothing, if the report isn't the answer that the helper owed.
@@ -315,7 +315,6 @@ pub fn Schedule.lose(edit self, helper: Helper, cause: Failure, is_slow: [Bool])
     if @seats[helper].process is :ready {
       @losses.increment(tile)
       if cause is :timed_out { @timeouts.increment(tile) }
-      if @seats[helper].can_do_any_tile() { @auditions = 0 }
     }
 
     if @needs_new_process(helper, tile) {
@@ -325,6 +324,7 @@ pub fn Schedule.lose(edit self, helper: Helper, cause: Failure, is_slow: [Bool])
     }
   }
 
+  if @seats[helper].can_do_any_tile() { @auditions = 0 }
   @seats[helper].vacate(handed_on)
   @backlog.release(helper)
   if @seats.all(seat => seat.process is :retired) {
