@@ -783,6 +783,12 @@ test "--roles chooses the pairs and the plants that are sent, alone or with --pl
   in_garden(() => {
     (listed, options, summary) = each(
       (
+        "A,seed\nB,pollen\n",
+        "",
+        "1 pair scored, 0 without a score\n1 block, 1 load, 6 bytes of plants sent\n"
+          + "9 pairs not eligible\n",
+      ),
+      (
         "D,both\n\"A\",seed\n \nE,none\nB,pollen\n",
         "",
         "3 pairs scored, 0 without a score\n1 block, 1 load, 9 bytes of plants sent\n"
@@ -1018,6 +1024,17 @@ test "a failed sample has no mean, and lowers no other plant's" with scenarios {
       "B,1,A,0.916667,12,1,0.916667",
       "C,NA,,NA,NA,2,NA",
     ]
+  })
+}
+
+test "a failed sample that comes first isn't named as the least related" with scenarios {
+  in_garden(() => {
+    input = "plant,ploidy,calls\nFailed,2,....\nA,2,0000\nB,2,0011\nC,2,2222\n"
+    expect run_command("score - --out out --helpers 1 --mean", input: input) == CommandResult {
+      exit_code: 1,
+      stdout: "3 pairs scored, 3 without a score\n1 block, 1 load, 12 bytes of plants sent\n"
+        + "3 pairs below --min-shared 1\nlowest mean relatedness 0.125000: C\n",
+    }
   })
 }
 
