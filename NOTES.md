@@ -1,7 +1,9 @@
 # Notes
 
 ## Open questions
-None.
+- Should three helpers that hang on one tile still keep a healthy fourth waiting for `--timeout`?
+  Rule 16 is against it, but it's among the reviews' points that the owner wants left as they are,
+  and it stops one tile from hanging every helper. So for now they do.
 
 ## Rules that must always hold
 1. Every run ends, with exactly one score or one stated failure for each eligible pair, whatever the

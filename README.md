@@ -147,6 +147,9 @@ never costs more than six.
   `--max-blocks`, still score every pair. If the new one is lost, the tile fails, even if a slow
   helper still has it.
 
+If memory is short in both ways, for all the helpers and for each one's `--max-blocks`, some pairs
+can still fail with `helper died`. Lower either option then.
+
 With `--roles` or `--ploidies`, only the plants of eligible pairs go into blocks, and only the tiles
 that have such a pair are compared. The groups with the most possible partners come first, so theirs
 are the blocks that stay in place. Where it saves loads, a group is moved along so that it begins a
