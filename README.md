@@ -148,7 +148,7 @@ never costs more than six.
   helper still has it.
 
 If memory is short in both ways, for all the helpers and for each one's `--max-blocks`, some pairs
-can still fail with `helper died`. Lower either option then.
+can still fail with `helper died`. Lower `--helpers` or `--max-blocks` then.
 
 With `--roles` or `--ploidies`, only the plants of eligible pairs go into blocks, and only the tiles
 that have such a pair are compared. The groups with the most possible partners come first, so theirs
