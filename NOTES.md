@@ -1,39 +1,32 @@
 # Notes
 
-## Open questions
-- Should three helpers that hang on one tile still keep a healthy fourth waiting for `--timeout`?
-  Rule 16 is against it, but it's among the reviews' points that the owner wants left as they are,
-  and it stops one tile from hanging every helper. So for now they do.
-
 ## Rules that must always hold
 1. Every run ends, with exactly one score or one stated failure for each eligible pair, whatever the
-   helpers do, and no other pair appears in either table.
+   helpers do. Any other pair is in neither table, never counts as unscored or below the minimum,
+   and never changes the exit code.
 2. A missing score is never read as zero, never makes a plant a least related partner, and never
    counts toward a mean.
-3. No helper is asked to hold more blocks than its limit.
-4. A comparison is requested only after that helper has confirmed that both blocks are loaded.
-5. A helper that slows down or dies holds up no pair for good, and changes no score.
-6. A block that a helper holds isn't sent to it again, and reloading stays near the least that the
-   eligible pairs need, however the input is sorted.
-7. The two tables appear whole and together, or not at all, and never replace anything.
-8. A pair that shares fewer markers than the minimum never gets a score, and neither plant is listed
-   as the other's partner. The minimum never changes the score of a pair that reaches it.
-9. The minimum depends only on `--min-shared` and the number of markers, and never on blocks or
-   helpers.
-10. A pair's score is the same as in a run on all pairs.
-11. With `--roles` or `--ploidies`, a plant that's in no eligible pair is never sent to a helper,
-    the others fill as few blocks as possible, and a tile with no eligible pair is never compared.
-12. A pair that isn't eligible is no failure, even if a helper is lost. It never counts as unscored
-    or below the minimum, and never changes the exit code.
-13. A plant's mean depends only on its scores in scores.csv. So it's the same however the input is
-    sorted, and whatever `--block-size` and `--partners` are. (If a tile fails, the blocks decide
-    which scores are lost with it.)
-14. `--mean` changes no score, no choice or order of partners and no exit code, and asks nothing
-    more of the helpers.
-15. No table is written from a file that was seen to change while it was read, or with an option's
+3. If a pair has a score, that depends only on its two plants. It's the same whatever the minimum,
+   whichever other pairs are eligible, and whichever helpers slow down or die.
+4. A pair that shares fewer markers than the minimum never gets a score. The minimum depends only on
+   `--min-shared` and the number of markers.
+5. A plant's mean depends only on its scores in scores.csv. So it's the same however the input is
+   sorted, and whatever `--block-size` and `--partners` are. (If a tile fails, the blocks decide
+   which scores are lost with it.) `--mean` does nothing but add its column and its summary line.
+6. No helper is asked to hold more blocks than its limit.
+7. A comparison is requested only after that helper has confirmed that both blocks are loaded.
+8. Loading stays near the least that the eligible pairs need, however the input is sorted. A block
+   that a helper holds isn't sent to it again. With `--roles` or `--ploidies`, a plant that's in no
+   eligible pair is never sent, the others fill as few blocks as possible, and a tile with no
+   eligible pair is never compared.
+9. A helper that slows down, hangs or dies holds up work that healthy helpers could do for only a
+   few times `--patience`, whatever `--max-blocks` and `--timeout` are. There are two exceptions,
+   in which the wait may last for `--timeout`:
+   - A tile is kept for a slow helper, and the auditions have failed, or there's no tile for one.
+   - Three helpers hang on one tile, which keeps a fourth from trying it.
+10. The two tables appear whole and together, or not at all, and never replace anything.
+11. No table is written from a file that was seen to change while it was read, or with an option's
     value silently dropped.
-16. A slow or hung helper holds up work that healthy helpers could do for only a few times
-    `--patience`, whatever `--max-blocks` and `--timeout` are.
 
 ## Other rules
 - Two different plants are an eligible pair if one can be the seed parent and the other the pollen
@@ -55,8 +48,6 @@
   digit, and partners with the same rounded score are listed in the input's order.
 - A plant with no scored partner has one row in partners.csv, with `NA` for its rank, unless its
   role is `none`.
-- The one plant of a one-plant input is still sent to a helper, unless `--roles` or `--ploidies` is
-  given, so the summary says `1 block, 1 load`.
 - A failed tile fails all of its eligible pairs, with the way that its last helper was lost.
 - A helper that fails to start three times in a row isn't started again. If that leaves none, the
   tables are still written, and the remaining pairs say so.

@@ -142,6 +142,8 @@ never costs more than six.
   compares some other tile of two blocks first. So a hung helper isn't waited for. After six
   auditions have come to nothing, or if there's no tile for one, as in an input of two blocks, the
   run does wait, for up to `--timeout`, since the slow helper may have all the memory.
+- Three helpers that hang on one tile may also keep a fourth waiting for `--timeout`. That stops one
+  tile from hanging every helper.
 - If the helper that's lost on a third or later attempt had done other work, a new one tries too,
   unless three have hung on that tile. So helpers that have memory for two blocks, but not for
   `--max-blocks`, still score every pair. If the new one is lost, the tile fails, even if a slow
