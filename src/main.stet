@@ -321,7 +321,7 @@ fn run_helper(options: HelperOptions) -> u8 {
   0
 }
 
-fn main() -> u8 {
+pub fn main() -> u8 {
   // A script that starts the built-in helper may still add a --max-blocks of its own.
   is_score = Env.args().first() is some(word) and word == "score"
   subcommand = cli.read<Subcommand>("parents", reject_repeats: is_score) catch e {

@@ -1,11 +1,15 @@
 // These tests run the real main on a simulated machine.
 import exec { Script, ScriptStep }
-import io
 import random
 import sim
 import server/scenarios { CommandResult, main_host, read_file, run_command, write_file }
-import ./fake_helpers { Delay, Shop, Troubles, Workshop }
 import ./trials { Trial }
+import ./runs/fake_helpers { Delay, Few, Shape, Troubles, run_troubled }
+import ./runs/fixtures {
+  expect_nothing_written, garden, garden_scores, in_garden, mixed_ploidies, options_for,
+  partly_called, plantation, plants_of, rows_of, score_mixed, with_failed_sample,
+}
+import ./runs/scripted_helpers { first_helper_taking, script_after_load, two_blocks }
 
 // A load of diploid plants with two markers each, which are packed in one byte.
 fn load(block: Int, plants: [u8]) -> List<u8> {
@@ -54,38 +58,6 @@ test "a helper refuses what it should never be asked" with scenarios {
   })
 }
 
-const garden = """
-  plant,ploidy,calls
-  Calcutta 4,2,0012
-  Pisang Lilin,2,2210
-  Mbwazirume,3,03.3
-  1201K-1,4,0124
-  """
-
-const garden_scores: List<Text> = [
-  "plant_a,plant_b,relatedness,shared_markers,failure",
-  "Calcutta 4,Pisang Lilin,0.250000,4,",
-  "Calcutta 4,Mbwazirume,0.666667,3,",
-  "Calcutta 4,1201K-1,0.937500,4,",
-  "Pisang Lilin,Mbwazirume,0.333333,3,",
-  "Pisang Lilin,1201K-1,0.312500,4,",
-  "Mbwazirume,1201K-1,0.750000,3,",
-]
-
-fn in_garden(scene: fn()) {
-  scenarios.run(
-    main,
-    autostart: false,
-    files: [("plants.csv", garden), ("/var/tmp/other", "")],
-    other_programs: _ => main(),
-    scene,
-  )
-}
-
-fn rows_of(path: Str) -> List<Text> {
-  (read_file(path) else panic("{path} is missing")).lines().map(line => "{line}")
-}
-
 test "a run writes both tables" with scenarios {
   in_garden(() => {
     expect run_command("score plants.csv --out out --partners 1") == CommandResult {
@@ -121,13 +93,6 @@ test "a pair with too few shared markers says so, and isn't ranked" with scenari
   })
 }
 
-const with_failed_sample = """
-  plant,ploidy,calls
-  A,2,001122001122
-  B,2,001122001111
-  C,2,22..........
-  """
-
 test "a failed sample gets no score, and is nobody's partner" with scenarios {
   in_garden(() => {
     ran = run_command("score - --out out --helpers 1", input: with_failed_sample)
@@ -143,11 +108,6 @@ test "a failed sample gets no score, and is nobody's partner" with scenarios {
     expect rows_of("out/partners.csv")[1..]
       == ["A,1,B,0.916667,12,1", "B,1,A,0.916667,12,1", "C,NA,,NA,NA,2"]
   })
-}
-
-// A plant whose first `called` markers have this call, and whose others have none.
-fn partly_called(name: Str, call: Str, called: Int, markers: Int) -> Text {
-  "{name},2,{call.repeat(called)}{".".repeat(markers - called)}\n"
 }
 
 test "a score takes just the minimum, whatever the blocks and helpers" with scenarios {
@@ -301,11 +261,6 @@ test "not even an empty folder or a file is replaced" with scenarios {
   })
 }
 
-// Its records hold no letters or line breaks, so they can't be mistaken for requests.
-fn plantation(plant_count: Int) -> Text {
-  "plant,ploidy,calls\n" + List.filled_by(plant_count, n => "p{n},2,{n % 3}1\n").join("")
-}
-
 test "the summary's counts of pairs have commas" with scenarios {
   in_garden(() => {
     (option, expected) = each(
@@ -377,20 +332,6 @@ test "a whole run's loads stay near the fewest possible, and are counted truly" 
     fewest = (block_count * (block_count - 1) / 2).ceil_div(limit - 1)
     expect fewest <= loads <= fewest * 115 / 100
   })
-}
-
-// With the default block size the garden is one tile, so these helpers know what they'll be asked.
-fn script_after_load(last_step: ScriptStep) -> Script {
-  Script {
-    steps: [
-      :stdout("ready\n"),
-      :read_until("load 0 4 3\n"),
-      :stdout("loaded 0\n"),
-      :read_until("compare 0 0\n"),
-      last_step,
-      :sleep(1s),
-    ],
-  }
 }
 
 table Mishap      | step: ScriptStep                      | failure: Str {
@@ -468,23 +409,6 @@ test "an idle helper stands in for a slow one, long before its time limit" with 
     expect rows_of("out/scores.csv") == garden_scores
   })
 }
-
-// With two blocks and room for both, the first helper is asked for these and the second for 1 1.
-fn first_helper_taking(answer_time: Duration, last_answer_time: Duration) -> Script {
-  var steps: List<ScriptStep> = [:sleep(answer_time), :stdout("ready\n")]
-  for (request, time, answer) in [
-    ("load 0 2 3\n", answer_time, "loaded 0\n"),
-    ("compare 0 0\n", answer_time, "scores 0 0 250000:4\n"),
-    ("load 1 2 3\n", answer_time, "loaded 1\n"),
-    ("compare 0 1\n", last_answer_time, "scores 0 1 666667:3 937500:4 333333:3 312500:4\n"),
-  ] {
-    steps.append([:read_until(request), :sleep(time), :stdout(answer)])
-  }
-
-  Script { steps: steps + [:read_to_end] }
-}
-
-const two_blocks = "score plants.csv --out out --block-size 2 --max-blocks 2"
 
 test "a helper that's idle, or keeps within both --timeout and --patience, is left alone"
     with scenarios {
@@ -677,19 +601,6 @@ test "of two runs at once for the same folder, just one writes it" with scenario
   })
 }
 
-const mixed_ploidies = """
-  plant,ploidy,calls
-  A,4,0044
-  B,2,2200
-  C,3,3300
-  D,2,0012
-  E,4,4400
-  """
-
-fn score_mixed(options: Str) -> CommandResult {
-  run_command("score - --out out --helpers 1 {options}", input: mixed_ploidies)
-}
-
 test "--ploidies leaves only its crosses in the tables, with each plant's role" with scenarios {
   in_garden(() => {
     expect score_mixed("--ploidies 4x2 --partners 1") == CommandResult {
@@ -736,11 +647,6 @@ test "the summary counts the pairs that aren't eligible, even if there are none"
     ran = run_command("score - --out out --ploidies {list}", input: plantation(46))
     expect ran.exit_code == 0 and ran.stdout.ends_with(ending)
   })
-}
-
-fn expect_nothing_written(ran: CommandResult) {
-  expect ran.exit_code == 2 and ran.stdout == ""
-  expect read_file("out/scores.csv") is none and read_file("out/partners.csv") is none
 }
 
 test "a malformed --ploidies is a mistake" with scenarios {
@@ -869,26 +775,6 @@ test "the help explains roles and ploidies" with scenarios {
     expect help.contains("--roles FILE CSV with the header plant,role")
     expect help.contains("--ploidies LIST the allowed crosses, such as 4x2,2x2")
   })
-}
-
-// Every seventh plant has no calls. As in a plantation, no record can be mistaken for a request.
-fn plants_of(trial: Trial) -> Text {
-  var text = "plant,ploidy,calls\n"
-  for n, (_, ploidy) in trial.plants {
-    calls = if n % 7 == 6 { ".." } else { "{n % 3}{n / 3 % 3}" }
-    text.add("p{n},{ploidy},{calls}\n")
-  }
-
-  text
-}
-
-// Writes the trial's roles, if it has any, and returns its options.
-fn options_for(trial: Trial) -> Text {
-  var text = "plant,role\n"
-  for n, (role, _) in trial.plants { text.add("p{n},{role?.name else "none"}\n") }
-  write_file("roles.csv", text)
-  role_option = if trial.has_roles { "--roles roles.csv" } else { "" }
-  if trial.crosses.is_empty() { role_option } else { "{role_option} --ploidies {trial.list()}" }
 }
 
 // Returns a row's two plants, whose names are in these columns.
@@ -1302,49 +1188,9 @@ test "a cross may be repeated within one list" with scenarios {
   })
 }
 
-data TroubledRun { summary: Text = "", loads: Int = 0, losses: Int = 0, time: Duration = 0s }
-
-fn run_troubled(plant_count: Int, options: Str, troubles: Troubles) -> TroubledRun {
-  var outcome = TroubledRun {}
-  with Shop = Workshop.new() {
-    scenarios.run(
-      main,
-      autostart: false,
-      files: [("/var/tmp/other", "")],
-      other_programs: _ => fake_helpers.play(troubles),
-      () => {
-        start = Clock.monotonic()
-        ran = run_command("score - --out out {options}", input: plantation(plant_count))
-        [summary, traffic] = ran.stdout.lines() else panic("the run failed: {ran.stderr}")
-        loads = traffic.words().list()[2].replace(",", "").to_int() else panic("that's the loads")
-        outcome = TroubledRun {
-          summary,
-          loads,
-          losses: ran.stderr.lines().size,
-          time: Clock.monotonic() - start,
-        }
-      },
-    )
-  }
-
-  outcome
-}
-
 test "four helpers with memory for fewer blocks than their limit score every pair" with scenarios {
   ran = run_troubled(300, "--helpers {each(1, 4)}", Troubles { room: each(3, 2) })
   expect ran.summary == "44,850 pairs scored, 0 without a score"
-}
-
-type Few = Int where 0 <= it < 4
-
-// A run on blocks of two plants.
-data Shape { extra_blocks: Few, extra_helpers: Few, extra_room: Few }
-
-fn Shape.block_count(self) -> Int { 3 + 3 * @extra_blocks }
-
-fn Shape.run(self, troubles: Troubles) -> TroubledRun {
-  team = "--helpers {2 + @extra_helpers} --max-blocks {[2, 3, 4, 64][@extra_room]}"
-  run_troubled(2 * @block_count(), "--block-size 2 {team}", troubles)
 }
 
 test "more helpers lose no pair that one would score" (shape: Shape, amount: Few) with scenarios {
@@ -1363,13 +1209,6 @@ test "a hung helper and a bad block don't make the run wait for the timeout" wit
 }
 
 type Several = Int where 0 <= it < 12
-
-// The summary's first line, if every pair has a score but those of the bad block.
-fn Shape.summary(self, bad_block: Size?) -> Text {
-  plants = 2 * @block_count()
-  failed = if bad_block is none { 0 } else { 2 * plants - 3 }
-  "{plants * (plants - 1) / 2 - failed} pairs scored, {failed} without a score"
-}
 
 data Deaths { bad_block: Several?, extra_room: Few?, extra_lifetime: Few? }
 

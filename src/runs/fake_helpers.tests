@@ -1,9 +1,13 @@
 // Helpers for whole runs, which give every pair the same score, and go wrong in chosen ways.
 import io
 import tasks
-import ./blocks { Block }
-import ./genotype { Similarity }
-import ./protocol { Reply, Request }
+import server/scenarios { run_command }
+import ../blocks { Block }
+import ../genotype { Similarity }
+import ../main
+import ../protocol { Reply, Request }
+import ./fake_helpers
+import ./fixtures { plantation }
 
 // After `prompt_answers`, a process takes `time` for each answer, of which `ready` is the first.
 // Processes are numbered from 0, in the order that they start.
@@ -81,4 +85,51 @@ fn serve(troubles: Troubles, process: Int) {
       }
     }
   }
+}
+
+pub data TroubledRun { summary: Text = "", loads: Int = 0, losses: Int = 0, time: Duration = 0s }
+
+pub fn run_troubled(plant_count: Int, options: Str, troubles: Troubles) -> TroubledRun {
+  var outcome = TroubledRun {}
+  with Shop = Workshop.new() {
+    scenarios.run(
+      main.main,
+      autostart: false,
+      files: [("/var/tmp/other", "")],
+      other_programs: _ => fake_helpers.play(troubles),
+      () => {
+        start = Clock.monotonic()
+        ran = run_command("score - --out out {options}", input: plantation(plant_count))
+        [summary, traffic] = ran.stdout.lines() else panic("the run failed: {ran.stderr}")
+        loads = traffic.words().list()[2].replace(",", "").to_int() else panic("that's the loads")
+        outcome = TroubledRun {
+          summary,
+          loads,
+          losses: ran.stderr.lines().size,
+          time: Clock.monotonic() - start,
+        }
+      },
+    )
+  }
+
+  outcome
+}
+
+pub type Few = Int where 0 <= it < 4
+
+// A run on blocks of two plants.
+pub data Shape { extra_blocks: Few, extra_helpers: Few, extra_room: Few }
+
+pub fn Shape.block_count(self) -> Int { 3 + 3 * @extra_blocks }
+
+pub fn Shape.run(self, troubles: Troubles) -> TroubledRun {
+  team = "--helpers {2 + @extra_helpers} --max-blocks {[2, 3, 4, 64][@extra_room]}"
+  run_troubled(2 * @block_count(), "--block-size 2 {team}", troubles)
+}
+
+// The summary's first line, if every pair has a score but those of the bad block.
+pub fn Shape.summary(self, bad_block: Size?) -> Text {
+  plants = 2 * @block_count()
+  failed = if bad_block is none { 0 } else { 2 * plants - 3 }
+  "{plants * (plants - 1) / 2 - failed} pairs scored, {failed} without a score"
 }
