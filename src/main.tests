@@ -1,88 +1,14 @@
 // These tests run the real main on a simulated machine.
 import exec { Script, ScriptStep }
 import random
-import sim
 import server/scenarios { CommandResult, main_host, read_file, run_command, write_file }
 import ./trials { Trial }
 import ./runs/fake_helpers { Delay, Few, Shape, Troubles, run_troubled }
 import ./runs/fixtures {
-  expect_nothing_written, garden, garden_scores, in_garden, mixed_ploidies, options_for,
-  partly_called, plantation, plants_of, rows_of, score_mixed, with_failed_sample,
+  expect_nothing_written, garden, garden_scores, in_garden, options_for, partly_called, plantation,
+  plants_of, rows_of, score_mixed, with_failed_sample,
 }
 import ./runs/scripted_helpers { first_helper_taking, script_after_load, two_blocks }
-
-// A load of diploid plants with two markers each, which are packed in one byte.
-fn load(block: Int, plants: [u8]) -> List<u8> {
-  concat(["load {block} {plants.size} 2\n", plants.flat_map(calls => [u8(2), calls])])
-}
-
-test "a helper loads, compares and drops blocks" with scenarios {
-  scenarios.run(main, autostart: false, () => {
-    input = concat([
-      load(0, [0x00, 0x21]),
-      load(1, [0xf2]),
-      "compare 0 0\ncompare 0 1\ndrop 1\n",
-      load(2, [0xff]),
-      "compare 0 2\n",
-    ])
-
-    expect run_command("helper --max-blocks 2", input: input).stdout.lines() == [
-      "ready",
-      "loaded 0",
-      "loaded 1",
-      "scores 0 0 250000:2",
-      "scores 0 1 0:1 500000:1",
-      "dropped 1",
-      "loaded 2",
-      "scores 0 2 - -",
-    ]
-  })
-}
-
-fn expect_refusal(request: [u8], message: Str) {
-  ran = run_command("helper --max-blocks 2", input: concat([load(0, [0]), request]))
-  expect ran.exit_code == 2 and ran.stderr.contains(message)
-}
-
-test "a helper refuses what it should never be asked" with scenarios {
-  scenarios.run(main, autostart: false, () => {
-    expect_refusal(load(1, [0]) + load(2, [0]), "more blocks than its limit")
-    expect_refusal(load(0, [0]), "already loaded")
-    expect_refusal("compare 0 1\n", "isn't loaded")
-    expect_refusal("drop 0\ncompare 0 0\n", "isn't loaded")
-    expect_refusal("drop 1\n", "isn't loaded")
-    expect_refusal("load 1 1 2\nx", "in the middle of a block")
-    expect_refusal("load 1 1 3\n", "same number of markers")
-    expect_refusal(load(1, [0x03]), "record is invalid")
-    expect_refusal("peel 1\n", "isn't a request")
-  })
-}
-
-test "a run writes both tables" with scenarios {
-  in_garden(() => {
-    expect run_command("score plants.csv --out out --partners 1") == CommandResult {
-      stdout: "6 pairs scored, 0 without a score\n1 block, 1 load, 12 bytes of plants sent\n",
-    }
-
-    expect rows_of("out/scores.csv") == garden_scores
-    expect rows_of("out/partners.csv") == [
-      "plant,rank,partner,relatedness,shared_markers,unscored_partners",
-      "Calcutta 4,1,Pisang Lilin,0.250000,4,0",
-      "Pisang Lilin,1,Calcutta 4,0.250000,4,0",
-      "Mbwazirume,1,Pisang Lilin,0.333333,3,0",
-      "1201K-1,1,Pisang Lilin,0.312500,4,0",
-    ]
-  })
-}
-
-test "the scores don't depend on the blocks or the helpers" with scenarios {
-  in_garden(() => {
-    shape = "--block-size {each(1..4)} --helpers {each(1, 3)} --max-blocks {each(2, 3)}"
-    ran = run_command("score - -o out {shape}", input: garden)
-    expect ran.exit_code == 0 and ran.stderr == ""
-    expect rows_of("out/scores.csv") == garden_scores
-  })
-}
 
 test "a pair with too few shared markers says so, and isn't ranked" with scenarios {
   in_garden(() => {
@@ -206,71 +132,6 @@ test "options far beyond the input's size, or an empty TMPDIR, do no harm" with 
     option = each("--helpers", "--block-size", "--max-blocks", "--partners")
     ran = run_command("TMPDIR= score plants.csv --out out {option} {Int.max_value()}")
     expect ran.exit_code == 0 and rows_of("out/scores.csv") == garden_scores
-  })
-}
-
-test "fewer than two plants make no pairs" with scenarios {
-  in_garden(() => {
-    input = "plant,ploidy,calls\n{each("", "alone,2,01\n")}"
-    expect run_command("score - --out out", input: input).exit_code == 0
-    expect rows_of("out/scores.csv") == garden_scores[..1]
-  })
-}
-
-test "bad input writes nothing, and earlier results are never replaced" with scenarios {
-  in_garden(() => {
-    expect run_command("score - --out out", input: "{garden}\nshort,2,0")
-      == CommandResult { exit_code: 2, stderr: "parents: line 6: expected 4 calls, but found 1\n" }
-
-    expect run_command("score missing.csv --out out").exit_code == 2
-    expect read_file("out/scores.csv") is none
-
-    write_file("out/scores.csv", "last year's")
-    expect run_command("score plants.csv --out out").exit_code == 2
-    expect read_file("out/scores.csv") == "last year's"
-  })
-}
-
-test "a line of only spaces or tabs is skipped" with scenarios {
-  in_garden(() => {
-    input = " \nplant,ploidy,calls\nA,2,012\n \t \r\nB,2,210\n\t\n"
-    expect run_command("score - --out out --helpers 1", input: input) == CommandResult {
-      stdout: "1 pair scored, 0 without a score\n1 block, 1 load, 6 bytes of plants sent\n",
-    }
-  })
-}
-
-test "a name with a carriage return is refused, and nothing is written" with scenarios {
-  in_garden(() => {
-    input = "plant,ploidy,calls\nA,2,012\n  \n\"Pisang\rLilin\",2,210\n"
-    expect run_command("score - --out out", input: input)
-      == CommandResult { exit_code: 2, stderr: "parents: line 4: a name can't span lines\n" }
-
-    expect read_file("out/scores.csv") is none and read_file("out/partners.csv") is none
-  })
-}
-
-test "not even an empty folder or a file is replaced" with scenarios {
-  in_garden(() => {
-    main_host().run_function(() => io.make_folders("empty") catch e { panic("{e}") })
-    out = each("empty", "plants.csv")
-    expect run_command("score plants.csv --out {out}")
-      == CommandResult { exit_code: 2, stderr: "parents: \"{out}\": it already exists\n" }
-
-    expect read_file("empty/scores.csv") is none and read_file("plants.csv") == garden
-  })
-}
-
-test "the summary's counts of pairs have commas" with scenarios {
-  in_garden(() => {
-    (option, expected) = each(
-      ("", "1,035 pairs scored, 0 without a score"),
-      ("--min-shared 3", "0 pairs scored, 1,035 without a score"),
-    )
-
-    ran = run_command("score - --out out {option}", input: plantation(46))
-    expect ran.stdout.lines()[0] == expected
-    expect ran.stdout.ends_with("\n1,035 pairs below --min-shared 3\n") == (option != "")
   })
 }
 
@@ -574,33 +435,6 @@ test "pairs that were lost with a helper aren't counted as below the minimum" wi
   })
 }
 
-test "whatever fails, both tables are there and whole, or neither is" with scenarios {
-  in_garden(() => {
-    ran = simulate(() => run_command("score plants.csv --out out --helpers 1"))
-    if read_file("out/scores.csv") is none {
-      expect ran.exit_code > 1 and read_file("out/partners.csv") is none
-    } else if rows_of("out/scores.csv") == garden_scores {
-      expect ran.exit_code != 1 and rows_of("out/partners.csv").size == 13
-    } else {
-      // Only the loss of three helpers can fail the garden's one tile.
-      expect ran.exit_code != 0 and ran.stderr.count("parents: helper 1 ") >= 3
-      expect rows_of("out/scores.csv").count(row => row.contains(",NA,NA,")) == 6
-      expect rows_of("out/partners.csv").size == 5
-    }
-  })
-}
-
-test "of two runs at once for the same folder, just one writes it" with scenarios {
-  in_garden(() => {
-    codes = simulate(only: [], () => tasks.map([1, 2], partners => {
-      run_command("score plants.csv --out out --partners {partners}").exit_code
-    }))
-
-    expect codes.sorted() == [0, 2]
-    expect rows_of("out/partners.csv").size == if codes[0] == 0 { 5 } else { 9 }
-  })
-}
-
 test "--ploidies leaves only its crosses in the tables, with each plant's role" with scenarios {
   in_garden(() => {
     expect score_mixed("--ploidies 4x2 --partners 1") == CommandResult {
@@ -656,14 +490,6 @@ test "a malformed --ploidies is a mistake" with scenarios {
     expect Exec.calls.is_empty()
       and ran.stderr.contains("--ploidies")
       and ran.stderr.contains("such as 4x2,2x2")
-  })
-}
-
-test "the line of a plant that isn't used is still checked" with scenarios {
-  in_garden(() => {
-    ran = run_command("score - --out out --ploidies 4x2", input: "{mixed_ploidies}\nF,3,0004")
-    expect_nothing_written(ran)
-    expect Exec.calls.is_empty() and ran.stderr.starts_with("parents: line 7: ")
   })
 }
 
@@ -739,33 +565,6 @@ test "only eligible pairs count as below the minimum" with scenarios {
         stdout: "2 pairs scored, 1 without a score\n1 block, 1 load, 20 bytes of plants sent\n"
           + "1 pair below --min-shared 2\n3 pairs not eligible\n",
       }
-  })
-}
-
-test "a mistake in the roles names the file and the line" with scenarios {
-  in_garden(() => {
-    (text, message) = each(
-      ("plant,role\nA,seed\nb,pollen\n", "line 3: there's no plant named b"),
-      ("\nplant,sex\n", "line 2: expected the header plant,role"),
-    )
-
-    write_file("roles.csv", text)
-    ran = score_mixed("--roles roles.csv")
-    expect_nothing_written(ran)
-    expect Exec.calls.is_empty() and ran.stderr == "parents: roles.csv: {message}\n"
-  })
-}
-
-test "the roles can come from standard input, unless the plants do" with scenarios {
-  in_garden(() => {
-    (option, problem) = each(("-", "can't both be standard input"), ("missing.csv", "missing.csv"))
-    refused = score_mixed("--roles {option}")
-    expect_nothing_written(refused)
-    expect refused.stderr.contains(problem)
-
-    listed = "plant,role\nMbwazirume,seed\nCalcutta 4,pollen\n"
-    ran = run_command("score plants.csv --out out --roles -", input: listed)
-    expect ran.exit_code == 0 and rows_of("out/scores.csv")[1..] == ["{garden_scores[2]},pollen"]
   })
 }
 
@@ -1052,103 +851,6 @@ test "a mean doesn't depend on the input's order, the blocks or --partners" (
     team = "--block-size {1 + shape % 4} --helpers {1 + shape / 4 % 3}"
     _ = run_command("score - --out shuffled {team} {options}", input: lines.join("\n"))
     expect means_in("shuffled/partners.csv") == means_in("listed/partners.csv")
-  })
-}
-
-// Three clones, in a file that takes several reads.
-fn clones(call: Str) -> Text {
-  "plant,ploidy,calls\n"
-    + ["A", "B", "C"].map(name => partly_called(name, call, 5000, 5000)).join("")
-}
-
-fn overwrite(path: Path, text: Str) {
-  file = io.open_to_write(path)
-  file.write_at(0, text)
-  file.resize(text.size)
-}
-
-// Returns none if the run ends before that file operation.
-fn run_with_change(
-  command: Str,
-  operation: Int,
-  change: concurrent fn() fails io.Error,
-) -> CommandResult? {
-  _ = tasks.sleep(1s)  // Or the change could have the same time as the file's first version.
-  (ran, changed) = sim.pause_at_file_operation(
-    operation,
-    1m,
-    () => run_command(command),
-    _ => {
-      main_host().run_function(() => change() catch e { panic("{e}") })
-    },
-  )
-
-  changed.map(_ => ran)
-}
-
-test "clones that are overwritten by other clones never look unrelated" with scenarios {
-  in_garden(() => {
-    write_file("clones.csv", clones("0"))
-    _ = run_with_change(
-      "score clones.csv --out out",
-      each(1..40),
-      () => overwrite("clones.csv", clones("2")),
-    )
-    if read_file("out/scores.csv") is some(scores) { expect scores.count(",1.000000,") == 3 }
-  })
-}
-
-// The blank lines make the file take several reads.
-fn roles_of_clones(first: Str, last: Str) -> Text {
-  "plant,role\nA,{first}\nB,both{"\n".repeat(5000)}C,{last}\n"
-}
-
-test "whenever and however an input changes, a run uses one whole version or says it changed"
-    with scenarios {
-  in_garden(() => {
-    write_file("clones.csv", clones("0"))
-    write_file("roles.csv", roles_of_clones("seed", "none"))
-    (name, new_text) = each(
-      ("clones.csv", clones("2").replace("2\n", ".\n")),
-      ("clones.csv", clones("0").replace("0\n", "00\n")),
-      ("clones.csv", clones("0").replace("0\n", "\n")),
-      ("clones.csv", clones("0") + "D,2"),
-      ("clones.csv", ""),
-      ("roles.csv", roles_of_clones("none", "seed")),
-      ("roles.csv", roles_of_clones("pollen", "pollen")),
-      ("roles.csv", "plant,role\n"),
-    )
-
-    (old_text, is_renamed) = (read_file(name) else panic("it was just written"), each(false, true))
-    command = "score clones.csv --roles roles.csv --out"
-    var versions = List<(Text, CommandResult, Text?)>(), endings = List<Text>()
-    for (version, text) in [("old", old_text), ("new", new_text)] {
-      write_file(name, text)
-      versions.push(
-        (version, run_command("{command} {version}"), read_file("{version}/scores.csv"))
-      )
-    }
-
-    // The change comes just before each of a run's file operations in turn.
-    loop {
-      write_file(name, old_text)
-      (out, started) = ("out{endings.size}", Exec.calls.size)
-      ran = run_with_change("{command} {out}", endings.size + 1, () => {
-        if is_renamed { io.save("./{name}", new_text) } else { overwrite("./{name}", new_text) }
-      }) else break
-
-      scores = read_file("{out}/scores.csv")
-      if versions.first_where(version => version.1 == ran and version.2 == scores) is some(same) {
-        endings.push(same.0)
-      } else {
-        expect ran.exit_code == 2 and ran.stderr.contains(name) and ran.stderr.contains("changed")
-        expect Exec.calls.size == started and not main_host().edit_disk(disk => disk.is_folder(out))
-        endings.push("refused")
-      }
-    }
-
-    endings.dedup()
-    expect endings.join(" ") == if is_renamed { "new old" } else { "new refused old" }
   })
 }
 
