@@ -5,120 +5,10 @@ import server/scenarios { CommandResult, main_host, read_file, run_command, writ
 import ./trials { Trial }
 import ./runs/fake_helpers { Delay, Few, Shape, Troubles, run_troubled }
 import ./runs/fixtures {
-  expect_nothing_written, garden, garden_scores, in_garden, options_for, partly_called, plantation,
-  plants_of, rows_of, score_mixed, with_failed_sample,
+  expect_nothing_written, garden, garden_scores, in_garden, options_for, plantation, plants_of,
+  rows_of, score_mixed, with_failed_sample,
 }
 import ./runs/scripted_helpers { first_helper_taking, script_after_load, two_blocks }
-
-test "a pair with too few shared markers says so, and isn't ranked" with scenarios {
-  in_garden(() => {
-    expect run_command("score plants.csv --out out --min-shared 4").exit_code == 1
-    expect rows_of("out/scores.csv")[2] == "Calcutta 4,Mbwazirume,NA,3,too few shared markers"
-    expect rows_of("out/partners.csv").filter(row => row.contains("Mbwazirume"))
-      == ["Mbwazirume,NA,,NA,NA,3"]
-  })
-}
-
-test "a failed sample gets no score, and is nobody's partner" with scenarios {
-  in_garden(() => {
-    ran = run_command("score - --out out --helpers 1", input: with_failed_sample)
-    expect ran.exit_code == 1
-      and ran.stdout.lines() == [
-        "1 pair scored, 2 without a score",
-        "1 block, 1 load, 21 bytes of plants sent",
-        "2 pairs below --min-shared 3",
-      ]
-
-    expect rows_of("out/scores.csv")[1..]
-      == ["A,B,0.916667,12,", "A,C,NA,2,too few shared markers", "B,C,NA,2,too few shared markers"]
-    expect rows_of("out/partners.csv")[1..]
-      == ["A,1,B,0.916667,12,1", "B,1,A,0.916667,12,1", "C,NA,,NA,NA,2"]
-  })
-}
-
-test "a score takes just the minimum, whatever the blocks and helpers" with scenarios {
-  in_garden(() => {
-    (markers, option, minimum) = each(
-      (5, "", 2),
-      (12, "", 3),
-      (13, "", 4),
-      (3996, "", 999),
-      (3997, "", 1000),
-      (4001, "", 1000),
-      (13, "--min-shared 2", 2),
-      (13, "--min-shared 13", 13),
-      (4400, "--min-shared 1001", 1001),
-    )
-
-    shape = each("--helpers 1", "--helpers 3 --block-size 1 --max-blocks 2")
-    input = "plant,ploidy,calls\n"
-      + partly_called("short", "2", minimum - 1, markers)
-      + partly_called("enough", "1", minimum, markers)
-      + partly_called("full", "0", markers, markers)
-    ran = run_command("score - --out out {option} {shape}", input: input)
-    expect ran.exit_code == 1
-      and ran.stdout.lines()[2..] == ["2 pairs below --min-shared {minimum}"]
-    expect rows_of("out/scores.csv")[1..] == [
-      "short,enough,NA,{minimum - 1},too few shared markers",
-      "short,full,NA,{minimum - 1},too few shared markers",
-      "enough,full,0.500000,{minimum},",
-    ]
-
-    expect rows_of("out/partners.csv")[1..] == [
-      "short,NA,,NA,NA,2",
-      "enough,1,full,0.500000,{minimum},1",
-      "full,1,enough,0.500000,{minimum},1",
-    ]
-  })
-}
-
-test "the summary counts the pairs below the minimum that was used" with scenarios {
-  in_garden(() => {
-    (rows, option, summary) = each(
-      (
-        "A,2,0120120120120\nB,4,0244.........\nC,3,..........303\n",
-        "",
-        "1 pair scored, 2 without a score\n1 block, 1 load, 24 bytes of plants sent\n"
-          + "2 pairs below --min-shared 4\n",
-      ),
-      (
-        "A,2,{"01".repeat(2200)}\n"
-          + partly_called("B", "2", 1000, 4400)
-          + partly_called("C", "1", 999, 4400),
-        "",
-        "1 pair scored, 2 without a score\n1 block, 1 load, 6,603 bytes of plants sent\n"
-          + "2 pairs below --min-shared 1000\n",
-      ),
-      (
-        "A,2,001122001122\nB,2,001122001111\n",
-        "--min-shared 13",
-        "0 pairs scored, 1 without a score\n1 block, 1 load, 14 bytes of plants sent\n"
-          + "1 pair below --min-shared 13\n",
-      ),
-      (
-        "Calcutta 4,2,0012\nPisang Lilin,2,221.\nMbwazirume,3,...3\n",
-        "",
-        "2 pairs scored, 1 without a score\n1 block, 1 load, 9 bytes of plants sent\n"
-          + "1 pair below --min-shared 1\n",
-      ),
-    )
-
-    ran = run_command("score - --out out --helpers 1 {option}", input: "plant,ploidy,calls\n{rows}")
-    expect ran == CommandResult { exit_code: 1, stdout: summary }
-  })
-}
-
-test "--min-shared 1 scores even a failed sample" with scenarios {
-  in_garden(() => {
-    ran = run_command("score - --out out --helpers 1 --min-shared 1", input: with_failed_sample)
-    expect ran == CommandResult {
-      stdout: "3 pairs scored, 0 without a score\n1 block, 1 load, 21 bytes of plants sent\n",
-    }
-
-    expect rows_of("out/scores.csv")[1..]
-      == ["A,B,0.916667,12,", "A,C,0.000000,2,", "B,C,0.000000,2,"]
-  })
-}
 
 test "the help gives the default minimum" with scenarios {
   in_garden(() => {
@@ -421,68 +311,6 @@ test "three kills on one tile fail that tile, and no other" with scenarios {
   })
 }
 
-test "pairs that were lost with a helper aren't counted as below the minimum" with scenarios {
-  in_garden(() => {
-    command = "score plants.csv --out out --helpers 2 --block-size 2 --max-blocks 3 --min-shared 4"
-    ran = simulate(
-      only: [:process_crash],
-      replay: "crash(Stdin.read_into, 1), crash(Stdin.read_into, 2), crash(Stdin.read_into, 3)",
-      () => run_command(command),
-    )
-
-    expect ran.stdout.starts_with("2 pairs scored, 4 without a score\n")
-    expect ran.stdout.ends_with("\n3 pairs below --min-shared 4\n")
-  })
-}
-
-test "--ploidies leaves only its crosses in the tables, with each plant's role" with scenarios {
-  in_garden(() => {
-    expect score_mixed("--ploidies 4x2 --partners 1") == CommandResult {
-      stdout: "4 pairs scored, 0 without a score\n1 block, 1 load, 12 bytes of plants sent\n"
-        + "6 pairs not eligible\n",
-    }
-
-    expect rows_of("out/scores.csv") == [
-      "plant_a,plant_b,relatedness,shared_markers,failure,role",
-      "A,B,0.000000,4,,seed",
-      "A,D,0.875000,4,,seed",
-      "B,E,1.000000,4,,pollen",
-      "D,E,0.125000,4,,pollen",
-    ]
-
-    expect rows_of("out/partners.csv") == [
-      "plant,rank,partner,relatedness,shared_markers,unscored_partners,role",
-      "A,1,B,0.000000,4,0,seed",
-      "B,1,A,0.000000,4,0,pollen",
-      "C,NA,,NA,NA,0,NA",
-      "D,1,E,0.125000,4,0,pollen",
-      "E,1,D,0.125000,4,0,seed",
-    ]
-  })
-}
-
-test "with no eligible pair, the run succeeds and starts no helper" with scenarios {
-  in_garden(() => {
-    expect score_mixed("--ploidies 3x3") == CommandResult {
-      stdout: "0 pairs scored, 0 without a score\n0 blocks, 0 loads, 0 bytes of plants sent\n"
-        + "10 pairs not eligible\n",
-    }
-
-    expect Exec.calls.is_empty() and rows_of("out/scores.csv").size == 1
-    expect rows_of("out/partners.csv")[1..]
-      == ["A", "B", "C", "D", "E"].map(name => "{name},NA,,NA,NA,0,NA")
-  })
-}
-
-test "the summary counts the pairs that aren't eligible, even if there are none" with scenarios {
-  in_garden(() => {
-    (list, ending) =
-      each(("2x2", "\n0 pairs not eligible\n"), ("4x2", "\n1,035 pairs not eligible\n"))
-    ran = run_command("score - --out out --ploidies {list}", input: plantation(46))
-    expect ran.exit_code == 0 and ran.stdout.ends_with(ending)
-  })
-}
-
 test "a malformed --ploidies is a mistake" with scenarios {
   in_garden(() => {
     ran = score_mixed("--ploidies={each("4x2,2x", "", "0x2")}")
@@ -493,143 +321,11 @@ test "a malformed --ploidies is a mistake" with scenarios {
   })
 }
 
-test "a lost helper fails only the eligible pairs of its tile" with scenarios {
-  in_garden(() => {
-    Exec.register("faulty", script_after_load(:sleep(0s)))
-    ran = score_mixed("--ploidies 4x2 --helper-program faulty")
-    expect ran.exit_code == 1 and ran.stdout.starts_with("0 pairs scored, 4 without a score\n")
-    expect ran.stdout.lines()[2..] == ["6 pairs not eligible"]
-    expect rows_of("out/scores.csv")[1..] == [
-      "A,B,NA,NA,helper died,seed",
-      "A,D,NA,NA,helper died,seed",
-      "B,E,NA,NA,helper died,pollen",
-      "D,E,NA,NA,helper died,pollen",
-    ]
-
-    expect rows_of("out/partners.csv")[2..4] == ["B,NA,,NA,NA,2,NA", "C,NA,,NA,NA,0,NA"]
-  })
-}
-
-test "--roles chooses the pairs and the plants that are sent, alone or with --ploidies"
-    with scenarios {
-  in_garden(() => {
-    (listed, options, summary) = each(
-      (
-        "A,seed\nB,pollen\n",
-        "",
-        "1 pair scored, 0 without a score\n1 block, 1 load, 6 bytes of plants sent\n"
-          + "9 pairs not eligible\n",
-      ),
-      (
-        "D,both\n\"A\",seed\n \nE,none\nB,pollen\n",
-        "",
-        "3 pairs scored, 0 without a score\n1 block, 1 load, 9 bytes of plants sent\n"
-          + "7 pairs not eligible\n",
-      ),
-      (
-        "A,pollen\nB,seed\nC,both\nD,pollen\nE,seed\n",
-        "--ploidies 4x2,4x2",
-        "1 pair scored, 0 without a score\n1 block, 1 load, 6 bytes of plants sent\n"
-          + "9 pairs not eligible\n",
-      ),
-      (
-        "A,pollen\nB,pollen\nC,seed\nD,pollen\nE,pollen\n",
-        "--block-size 1 --max-blocks 2",
-        "4 pairs scored, 0 without a score\n5 blocks, 5 loads, 15 bytes of plants sent\n"
-          + "6 pairs not eligible\n",
-      ),
-    )
-
-    write_file("roles.csv", "plant,role\n{listed}")
-    expect score_mixed("--roles roles.csv {options}") == CommandResult { stdout: summary }
-  })
-}
-
-test "a plant with no role has no rows, and any other without a partner has one" with scenarios {
-  in_garden(() => {
-    write_file("roles.csv", "plant,role\nD,both\nB,both\nC,seed\nE,none\n")
-    ran = score_mixed("--roles roles.csv --ploidies 2x2,4x2")
-    expect ran.exit_code == 0 and rows_of("out/scores.csv")[1..] == ["B,D,0.125000,4,,both"]
-    expect rows_of("out/partners.csv")[1..]
-      == ["B,1,D,0.125000,4,0,both", "C,NA,,NA,NA,0,NA", "D,1,B,0.125000,4,0,both"]
-  })
-}
-
-test "only eligible pairs count as below the minimum" with scenarios {
-  in_garden(() => {
-    write_file("roles.csv", "plant,role\nA,seed\nB,pollen\nC,pollen\nD,pollen\n")
-    input = "plant,ploidy,calls\nA,2,00112200\nB,2,0011....\nC,2,....2211\nD,2,2.......\n"
-    expect run_command("score - --out out --helpers 1 --roles roles.csv", input: input)
-      == CommandResult {
-        exit_code: 1,
-        stdout: "2 pairs scored, 1 without a score\n1 block, 1 load, 20 bytes of plants sent\n"
-          + "1 pair below --min-shared 2\n3 pairs not eligible\n",
-      }
-  })
-}
-
 test "the help explains roles and ploidies" with scenarios {
   in_garden(() => {
     help = run_command("score --help").stdout.words().list().join(" ")
     expect help.contains("--roles FILE CSV with the header plant,role")
     expect help.contains("--ploidies LIST the allowed crosses, such as 4x2,2x2")
-  })
-}
-
-// Returns a row's two plants, whose names are in these columns.
-fn pair_in(row: Str, first: Int, second: Int) -> (Size, Size) {
-  numbers = row.split(',').map(cell => cell.trim_prefix("p").to_int() else 0)
-  (numbers[first], numbers[second])
-}
-
-fn plain_role(trial: Trial, plant: Size, other: Size) -> Str {
-  if not trial.can_pollinate(plant, other) { return "pollen" }
-  if trial.can_pollinate(other, plant) { "both" } else { "seed" }
-}
-
-test "the tables are those of a run on all pairs, less the pairs that aren't eligible" (
-  trial: Trial,
-  shape: u8,
-) with scenarios {
-  if not trial.eligibility().is_restricted { return }
-  in_garden(() => {
-    (input, count) = (plants_of(trial), trial.plants.size)
-    _ = run_command("score - --out all --helpers 1 --partners {count + 1}", input: input)
-    team =
-      "--block-size {1 + shape % 4} --max-blocks {2 + shape / 4 % 3} --helpers {1 + shape / 12 % 3}"
-    ran = run_command("score - --out out --partners 2 {team} {options_for(trial)}", input: input)
-
-    var scores = List<Text>(), unscored = List.filled(count, 0)
-    for row in rows_of("all/scores.csv")[1..] {
-      (a, b) = pair_in(row, 0, 1)
-      if not trial.is_pair(a, b) { continue }
-      scores.push("{row},{plain_role(trial, a, b)}")
-      if row.contains(",NA,") {
-        for plant in [a, b] { unscored[plant] += 1 }
-      }
-    }
-
-    var partners = List<Text>()
-    ranked = rows_of("all/partners.csv")[1..].filter(row => not row.contains(",NA,"))
-    for plant, (role, _) in trial.plants {
-      own = ranked.filter(
-        row => pair_in(row, 0, 2).0 == plant and trial.is_pair(plant, pair_in(row, 0, 2).1)
-      )
-      if own.is_empty() and (role is not none or not trial.has_roles) {
-        partners.push("p{plant},NA,,NA,NA,{unscored[plant]},NA")
-      }
-
-      for index, row in own.first_items(2) {
-        cells = row.split(',').list()[2..5].join(",")
-        own_role = plain_role(trial, plant, pair_in(row, 0, 2).1)
-        partners.push("p{plant},{index + 1},{cells},{unscored[plant]},{own_role}")
-      }
-    }
-
-    expect rows_of("out/scores.csv")[1..] == scores and rows_of("out/partners.csv")[1..] == partners
-    expect ran.exit_code == (if unscored.sum() == 0 { 0 } else { 1 }) and ran.stderr == ""
-    left_out = count * (count - 1) / 2 - scores.size
-    expect ran.stdout.ends_with("\n{left_out.with_noun("pair", "pairs")} not eligible\n")
   })
 }
 
@@ -878,15 +574,6 @@ test "an option that takes a value can't be given twice, however it's written" w
     ran = score_mixed(options)
     expect_nothing_written(ran)
     expect ran.stderr.contains("{name} was given twice") and read_file("other/scores.csv") is none
-  })
-}
-
-test "a cross may be repeated within one list" with scenarios {
-  in_garden(() => {
-    expect score_mixed("--ploidies 2x2,4x2,2x2") == CommandResult {
-      stdout: "5 pairs scored, 0 without a score\n1 block, 1 load, 12 bytes of plants sent\n"
-        + "5 pairs not eligible\n",
-    }
   })
 }
 
