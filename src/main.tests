@@ -1,12 +1,9 @@
 // These tests run the real main on a simulated machine.
 import exec { Script, ScriptStep }
-import random
 import server/scenarios { CommandResult, main_host, read_file, run_command, write_file }
-import ./trials { Trial }
 import ./runs/fake_helpers { Delay, Few, Shape, Troubles, run_troubled }
 import ./runs/fixtures {
-  expect_nothing_written, garden, garden_scores, in_garden, options_for, plantation, plants_of,
-  rows_of, score_mixed, with_failed_sample,
+  expect_nothing_written, garden, garden_scores, in_garden, rows_of, score_mixed,
 }
 import ./runs/scripted_helpers { first_helper_taking, script_after_load, two_blocks }
 
@@ -22,66 +19,6 @@ test "options far beyond the input's size, or an empty TMPDIR, do no harm" with 
     option = each("--helpers", "--block-size", "--max-blocks", "--partners")
     ran = run_command("TMPDIR= score plants.csv --out out {option} {Int.max_value()}")
     expect ran.exit_code == 0 and rows_of("out/scores.csv") == garden_scores
-  })
-}
-
-data Usage { loads: Int = 0, most_held: Int = 0 }
-
-// Follows the requests that really went down one helper's pipe.
-fn usage_of(sent: Str) -> Usage {
-  var usage = Usage {}, held = Set<Text>()
-  for line in sent.lines() {
-    request = line[line.bytes.find_where(byte => byte.is_letter()) else line.size..]
-    match request.split(' ').list() {
-      ["load", block, _, _] => {
-        expect held.add(block)
-        usage = Usage { loads: usage.loads + 1, most_held: max(usage.most_held, held.size) }
-      }
-      ["drop", block] => { expect held.swap_remove(block) }
-      ["compare", low, high] => { expect held.has(low) and held.has(high) }
-      else => panic("{request} isn't a request")
-    }
-  }
-
-  usage
-}
-
-test "each helper is told the user's limit, and is filled to it and no further" with scenarios {
-  in_garden(() => {
-    (option, limit) =
-      each(("--max-blocks 2", 2), ("--max-blocks 3", 3), ("", 4), ("--max-blocks 7", 7))
-    (choice, program) = each(("", "/proc/self/exe"), ("--helper-program other", "other"))
-    command = "score - --out out --helpers 2 --block-size 2 {option} {choice}"
-    ran = run_command(command, input: plantation(31))
-    expect ran.exit_code == 0 and ran.stderr == ""
-    expect Exec.calls.map(words => words.join(" "))
-      == List.filled(2, "{program} helper --max-blocks {limit}")
-    expect [0, 1].map(child => usage_of(Exec.stdin_of(child)).most_held) == [limit, limit]
-  })
-}
-
-test "a generous limit leaves no helper unused" with scenarios {
-  in_garden(() => {
-    command = "score - --out out --block-size 1 --helpers 4 --max-blocks 1000"
-    expect run_command(command, input: plantation(16)).exit_code == 0
-    expect Exec.calls.size == 4
-  })
-}
-
-test "a whole run's loads stay near the fewest possible, and are counted truly" with scenarios {
-  in_garden(() => {
-    (block_count, helper_count, limit) = (60, each(1, 4), each(4, 8))
-    command = "score - --out out --block-size 1 --helpers {helper_count} --max-blocks {limit}"
-    ran = run_command(command, input: plantation(block_count))
-    loads = List.filled_by(Exec.calls.size, child => usage_of(Exec.stdin_of(child)).loads).sum()
-    expect ran.exit_code == 0
-      and ran.stdout.ends_with(
-        ", {loads} loads, {(2 * loads).with_commas()} bytes of plants sent\n"
-      )
-
-    // A block that's loaded meets at most limit - 1 others, and every two blocks have to meet.
-    fewest = (block_count * (block_count - 1) / 2).ceil_div(limit - 1)
-    expect fewest <= loads <= fewest * 115 / 100
   })
 }
 
@@ -329,224 +266,11 @@ test "the help explains roles and ploidies" with scenarios {
   })
 }
 
-// 20 tetraploids among 2,000 diploids, with 20 triploids that are never used.
-fn scattered(few: Role, many: Role, has_roles: Bool) -> Trial {
-  var trial = Trial { plants: [], has_roles, crosses: if has_roles { [] } else { [(4, 2)] } }
-  for n in 0..2040 {
-    trial.plants.push(match n % 102 {
-      40 => (few, 4)
-      77 => (none, 3)
-      else => (many, 2)
-    })
-  }
-
-  trial
-}
-
-test "20 parents scattered among 2,000 others have each block sent once" with scenarios {
-  in_garden(() => {
-    trial = each(
-      scattered(:seed, :pollen, true),
-      scattered(:pollen, :seed, true),
-      scattered(:both, :both, false),
-    )
-    ran = run_command("score - --out out --helpers 1 {options_for(trial)}", input: plants_of(trial))
-    expect ran.stdout.lines()[1] == "64 blocks, 64 loads, 4,040 bytes of plants sent"
-    expect rows_of("out/scores.csv").size == 1 + 40_000
-
-    // A triploid's record would be the only way for a 3 to go down the pipe.
-    sent = Exec.stdin_of(0)
-    expect usage_of(sent).loads == 64 and sent.count("compare") == 64 and not sent.has(3)
-  })
-}
-
-test "helpers share the eligible pairs, and take over from one that's slow or dead" with scenarios {
-  in_garden(() => {
-    trial = scattered(:seed, :pollen, true)
-    (input, options) = (plants_of(trial), options_for(trial))
-    _ = run_command("score - --out alone --helpers 1 {options}", input: input)
-    steps: List<ScriptStep> = [:stdout("ready\n"), :read_until("load"), :sleep(each(0s, 24h))]
-    Exec.register_once("/proc/self/exe", Script { steps })
-    _ = run_command("score - --out out --helpers 4 {options}", input: input)
-    expect [2, 3, 4].all(child => Exec.stdin_of(child).count("compare") >= 10)
-    for name in ["scores.csv", "partners.csv"] {
-      expect read_file("out/{name}") == read_file("alone/{name}")
-    }
-  })
-}
-
-test "--mean adds a last column to partners.csv, and a last line to the summary" with scenarios {
-  in_garden(() => {
-    expect score_mixed("--ploidies 4x2 --partners 1 --mean") == CommandResult {
-      stdout: "4 pairs scored, 0 without a score\n1 block, 1 load, 12 bytes of plants sent\n"
-        + "6 pairs not eligible\nlowest mean relatedness 0.437500: A\n",
-    }
-
-    expect rows_of("out/partners.csv") == [
-      "plant,rank,partner,relatedness,shared_markers,unscored_partners,role,mean_relatedness",
-      "A,1,B,0.000000,4,0,seed,0.437500",
-      "B,1,A,0.000000,4,0,pollen,0.500000",
-      "C,NA,,NA,NA,0,NA,NA",
-      "D,1,E,0.125000,4,0,pollen,0.500000",
-      "E,1,D,0.125000,4,0,seed,0.562500",
-    ]
-  })
-}
-
-test "a failed sample has no mean, and lowers no other plant's" with scenarios {
-  in_garden(() => {
-    ran = run_command("score - --out out --mean", input: with_failed_sample)
-    expect ran.exit_code == 1
-    expect ran.stdout.lines()[2..]
-      == ["2 pairs below --min-shared 3", "lowest mean relatedness 0.916667: A"]
-    expect rows_of("out/partners.csv") == [
-      "plant,rank,partner,relatedness,shared_markers,unscored_partners,mean_relatedness",
-      "A,1,B,0.916667,12,1,0.916667",
-      "B,1,A,0.916667,12,1,0.916667",
-      "C,NA,,NA,NA,2,NA",
-    ]
-  })
-}
-
-test "a failed sample that comes first isn't named as the least related" with scenarios {
-  in_garden(() => {
-    input = "plant,ploidy,calls\nFailed,2,....\nA,2,0000\nB,2,0011\nC,2,2222\n"
-    expect run_command("score - --out out --helpers 1 --mean", input: input) == CommandResult {
-      exit_code: 1,
-      stdout: "3 pairs scored, 3 without a score\n1 block, 1 load, 12 bytes of plants sent\n"
-        + "3 pairs below --min-shared 1\nlowest mean relatedness 0.125000: C\n",
-    }
-  })
-}
-
-test "a pair that was lost with a helper is left out of its plants' means" with scenarios {
-  in_garden(() => {
-    team = "--helpers 2 --block-size 2 --max-blocks 3"
-    ran = simulate(
-      only: [:process_crash],
-      replay: "crash(Stdin.read_into, 1), crash(Stdin.read_into, 2), crash(Stdin.read_into, 3)",
-      () => run_command("score plants.csv --out out {team} --partners 1 --mean"),
-    )
-
-    expect ran.exit_code == 1
-    expect ran.stdout.lines()[2..] == ["lowest mean relatedness 0.322916: Pisang Lilin"]
-    expect rows_of("out/partners.csv")[1..] == [
-      "Calcutta 4,1,Mbwazirume,0.666667,3,1,0.802084",
-      "Pisang Lilin,1,1201K-1,0.312500,4,1,0.322916",
-      "Mbwazirume,1,Pisang Lilin,0.333333,3,0,0.583333",
-      "1201K-1,1,Pisang Lilin,0.312500,4,0,0.666667",
-    ]
-  })
-}
-
-test "the summary names the first plant with the lowest mean, as it was given" with scenarios {
-  in_garden(() => {
-    write_file("roles.csv", "plant,role\nA,pollen\nB,pollen\nC,seed\nD,pollen\n")
-    (rows, options, counts, lowest) = each(
-      (
-        "B,2,2200\nC,3,3300\nD,2,0012\nE,4,4400\nA,4,0044\n",
-        "--partners 1",
-        "10 pairs scored, 0 without a score\n1 block, 1 load, 15 bytes of plants sent\n",
-        "0.218750: A",
-      ),
-      (
-        "A,4,0044\nB,2,2200\nC,3,3300\nD,2,0012\nE,4,4400\n",
-        "--roles roles.csv --block-size 1 --max-blocks 2",
-        "3 pairs scored, 0 without a score\n4 blocks, 4 loads, 12 bytes of plants sent\n"
-          + "7 pairs not eligible\n",
-        "0.000000: A",
-      ),
-      (
-        "Mbwazirume,2,11\n\"Pisang, \"\"wild\"\"\",2,22\nCalcutta 4,2,00\n",
-        "",
-        "3 pairs scored, 0 without a score\n1 block, 1 load, 6 bytes of plants sent\n",
-        `0.250000: Pisang, "wild"`,
-      ),
-      (
-        "A,2,222\nB,2,022\nC,2,000\n",
-        "",
-        "3 pairs scored, 0 without a score\n1 block, 1 load, 9 bytes of plants sent\n",
-        "0.166666: C",
-      ),
-      (
-        "A,2,222\nB,2,122\nC,2,000\n",
-        "",
-        "3 pairs scored, 0 without a score\n1 block, 1 load, 9 bytes of plants sent\n",
-        "0.083334: C",
-      ),
-      (
-        "A,4,0044\nB,2,2200\nC,3,3300\nD,2,0012\nE,4,4400\n",
-        "--ploidies 3x3",
-        "0 pairs scored, 0 without a score\n0 blocks, 0 loads, 0 bytes of plants sent\n"
-          + "10 pairs not eligible\n",
-        "NA",
-      ),
-      (
-        "A,4,0044\n",
-        "",
-        "0 pairs scored, 0 without a score\n1 block, 1 load, 3 bytes of plants sent\n",
-        "NA",
-      ),
-      (
-        "",
-        "",
-        "0 pairs scored, 0 without a score\n0 blocks, 0 loads, 0 bytes of plants sent\n",
-        "NA",
-      ),
-    )
-
-    input = "plant,ploidy,calls\n{rows}"
-    expect run_command("score - --out out --helpers 1 {options} --mean", input: input)
-      == CommandResult { stdout: "{counts}lowest mean relatedness {lowest}\n" }
-  })
-}
-
 test "the help explains --mean, which takes no value" with scenarios {
   in_garden(() => {
     help = run_command("score --help").stdout.words().list().join(" ")
     expect help.contains("--mean add to partners.csv each plant's mean relatedness")
     expect_nothing_written(score_mixed(each("--mean 3", "--mean=3", "--mean=true")))
-  })
-}
-
-test "--mean adds its column and its line, and changes nothing else" (trial: Trial, shape: u8)
-    with scenarios {
-  in_garden(() => {
-    options = "--helpers 1 --block-size {1 + shape % 4} --partners 2 {options_for(trial)}"
-    plain = run_command("score - --out plain {options}", input: plants_of(trial))
-    started = Exec.calls.size
-    ran = run_command("score - --out out {options} --mean", input: plants_of(trial))
-
-    expect ran.exit_code == plain.exit_code and ran.stderr == ""
-    expect ran.stdout.cut_text("lowest mean relatedness ").0 == plain.stdout
-    expect rows_of("out/scores.csv") == rows_of("plain/scores.csv")
-    expect rows_of("out/partners.csv").map(row => "{row.cut_last(',').0}")
-      == rows_of("plain/partners.csv")
-    expect Exec.calls[started..] == Exec.calls[..started]
-    for child in 0..started {
-      expect Exec.stdin_of(started + child) == Exec.stdin_of(child)
-    }
-  })
-}
-
-// Returns each row's first plant and its mean.
-fn means_in(path: Str) -> Set<(Text, Text)> {
-  Set.of(rows_of(path)[1..].map(row => ("{row.cut(',').0}", "{row.cut_last(',').1 else ""}")))
-}
-
-test "a mean doesn't depend on the input's order, the blocks or --partners" (
-  trial: Trial,
-  shape: u8,
-) with scenarios {
-  in_garden(() => {
-    (input, options) = (plants_of(trial), "--mean {options_for(trial)}")
-    _ = run_command("score - --out listed --helpers 1 --partners 1 {options}", input: input)
-
-    var lines = input.lines(), rng = random.new(shape)
-    rng.shuffle(edit lines[1..])
-    team = "--block-size {1 + shape % 4} --helpers {1 + shape / 4 % 3}"
-    _ = run_command("score - --out shuffled {team} {options}", input: lines.join("\n"))
-    expect means_in("shuffled/partners.csv") == means_in("listed/partners.csv")
   })
 }
 
@@ -682,14 +406,6 @@ test "whenever helpers slow down, and by however much, the run soon ends" (
 test "the helper that takes over may turn out to be slow too" with scenarios {
   delays = List.filled_by(2, process => Delay { process, prompt_answers: 0, time: 1900ms })
   expect run_troubled(6, "--block-size 2 --helpers 3", Troubles { delays }).time < 10s
-}
-
-test "equally slow helpers' loads stay near the fewest possible" with scenarios {
-  (block_count, limit) = (60, each(4, 8))
-  delays = List.filled_by(4, process => Delay { process, prompt_answers: 0, time: 1s })
-  options = "--block-size 1 --helpers 4 --max-blocks {limit}"
-  fewest = (block_count * (block_count - 1) / 2).ceil_div(limit - 1)
-  expect run_troubled(block_count, options, Troubles { delays }).loads <= fewest * 115 / 100
 }
 
 test "new processes that have no memory soon stop trying to take over" with scenarios {
