@@ -2,10 +2,13 @@
 import server/scenarios { read_file, run_command, write_file }
 import ./runs/fixtures { expect_nothing_written, garden_scores, in_garden, rows_of, score_mixed }
 
-test "the help gives the default minimum" with scenarios {
+test "the help explains the default minimum, roles, ploidies and --mean" with scenarios {
   in_garden(() => {
     help = run_command("score --help").stdout.words().list().join(" ")
     expect help.contains("a quarter of the input's markers, rounded up, or 1,000 if that's less")
+    expect help.contains("--roles FILE CSV with the header plant,role")
+    expect help.contains("--ploidies LIST the allowed crosses, such as 4x2,2x2")
+    expect help.contains("--mean add to partners.csv each plant's mean relatedness")
   })
 }
 
@@ -27,18 +30,8 @@ test "a malformed --ploidies is a mistake" with scenarios {
   })
 }
 
-test "the help explains roles and ploidies" with scenarios {
+test "--mean takes no value" with scenarios {
   in_garden(() => {
-    help = run_command("score --help").stdout.words().list().join(" ")
-    expect help.contains("--roles FILE CSV with the header plant,role")
-    expect help.contains("--ploidies LIST the allowed crosses, such as 4x2,2x2")
-  })
-}
-
-test "the help explains --mean, which takes no value" with scenarios {
-  in_garden(() => {
-    help = run_command("score --help").stdout.words().list().join(" ")
-    expect help.contains("--mean add to partners.csv each plant's mean relatedness")
     expect_nothing_written(score_mixed(each("--mean 3", "--mean=3", "--mean=true")))
   })
 }

@@ -2,6 +2,7 @@ import random
 import ./eligibility { Eligibility }
 import ./genotype { Ploidy }
 import ./placement { Placement }
+import ./teams { expect_nearly_fewest_loads }
 import ./trials { ploidies_of }
 
 // A helper as it sees itself, which checks each request against what it really holds.
@@ -138,10 +139,7 @@ test "loads stay near the fewest that any schedule could need" {
   (block_count, helper_count, limit) = (60, each(1, 4), each(2, 4, 8))
   var team = Team.new(block_count, helper_count, limit)
   team.finish()
-
-  // A block that's loaded meets at most limit - 1 others, and every two blocks have to meet.
-  fewest = (block_count * (block_count - 1) / 2).ceil_div(limit - 1)
-  expect team.loads <= fewest * 115 / 100
+  expect_nearly_fewest_loads(team.loads, block_count, limit)
 }
 
 test "equally quick helpers share the work evenly, whatever their limit" {

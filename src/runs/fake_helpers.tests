@@ -6,7 +6,6 @@ import ../blocks { Block }
 import ../genotype { Similarity }
 import ../main
 import ../protocol { Reply, Request }
-import ./fake_helpers
 import ./fixtures { plantation }
 
 // After `prompt_answers`, a process takes `time` for each answer, of which `ready` is the first.
@@ -23,11 +22,9 @@ pub data Troubles {
 }
 
 // What the helpers of one run share.
-pub shared port Shop = Workshop { enter, leave, take_place }
+shared port Shop = Workshop { enter, leave, take_place }
 
-pub type Workshop { started: Int = 0, holders: Set<Int> = Set() }
-
-pub fn Workshop.new() -> Workshop { Workshop {} }
+type Workshop { started: Int = 0, holders: Set<Int> = Set() }
 
 fn Workshop.enter(edit self) -> Int {
   @started += 1
@@ -42,7 +39,7 @@ fn Workshop.take_place(edit self, process: Int, places: Int?) -> Bool {
 }
 
 // Plays one process, and returns its exit code.
-pub fn play(troubles: Troubles) -> u8 {
+fn play(troubles: Troubles) -> u8 {
   process = Shop.enter()
   serve(troubles, process) catch _ {}  // Its pipes close when it's killed.
   Shop.leave(process)
@@ -91,12 +88,12 @@ pub data TroubledRun { summary: Text = "", loads: Int = 0, losses: Int = 0, time
 
 pub fn run_troubled(plant_count: Int, options: Str, troubles: Troubles) -> TroubledRun {
   var outcome = TroubledRun {}
-  with Shop = Workshop.new() {
+  with Shop = (Workshop {}) {
     scenarios.run(
       main.main,
       autostart: false,
       files: [("/var/tmp/other", "")],
-      other_programs: _ => fake_helpers.play(troubles),
+      other_programs: _ => play(troubles),
       () => {
         start = Clock.monotonic()
         ran = run_command("score - --out out {options}", input: plantation(plant_count))

@@ -31,6 +31,16 @@ pub fn in_garden(scene: fn()) {
   )
 }
 
+// Three helpers in turn are killed on the garden's first tile, which has just its first pair.
+pub fn score_with_three_kills(options: Str) -> CommandResult {
+  team = "--helpers 2 --block-size 2 --max-blocks 3"
+  simulate(
+    only: [:process_crash],
+    replay: "crash(Stdin.read_into, 1), crash(Stdin.read_into, 2), crash(Stdin.read_into, 3)",
+    () => run_command("score plants.csv --out out {team} {options}"),
+  )
+}
+
 pub fn rows_of(path: Str) -> List<Text> {
   (read_file(path) else panic("{path} is missing")).lines().map(line => "{line}")
 }

@@ -2,6 +2,7 @@
 import exec { Script, ScriptStep }
 import server/scenarios { read_file, run_command }
 import ../eligibility { Role }
+import ../teams { expect_nearly_fewest_loads }
 import ../trials { Trial }
 import ./fake_helpers { Delay, Troubles, run_troubled }
 import ./fixtures { in_garden, options_for, plantation, plants_of, rows_of }
@@ -60,9 +61,7 @@ test "a whole run's loads stay near the fewest possible, and are counted truly" 
         ", {loads} loads, {(2 * loads).with_commas()} bytes of plants sent\n"
       )
 
-    // A block that's loaded meets at most limit - 1 others, and every two blocks have to meet.
-    fewest = (block_count * (block_count - 1) / 2).ceil_div(limit - 1)
-    expect fewest <= loads <= fewest * 115 / 100
+    expect_nearly_fewest_loads(loads, block_count, limit)
   })
 }
 
@@ -70,8 +69,8 @@ test "equally slow helpers' loads stay near the fewest possible" with scenarios 
   (block_count, limit) = (60, each(4, 8))
   delays = List.filled_by(4, process => Delay { process, prompt_answers: 0, time: 1s })
   options = "--block-size 1 --helpers 4 --max-blocks {limit}"
-  fewest = (block_count * (block_count - 1) / 2).ceil_div(limit - 1)
-  expect run_troubled(block_count, options, Troubles { delays }).loads <= fewest * 115 / 100
+  ran = run_troubled(block_count, options, Troubles { delays })
+  expect_nearly_fewest_loads(ran.loads, block_count, limit)
 }
 
 // 20 tetraploids among 2,000 diploids, with 20 triploids that are never used.

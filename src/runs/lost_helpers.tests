@@ -2,7 +2,7 @@
 import exec { Script, ScriptStep }
 import server/scenarios { CommandResult, run_command }
 import ./fake_helpers { Few, Shape, Troubles, run_troubled }
-import ./fixtures { garden, garden_scores, in_garden, rows_of }
+import ./fixtures { garden, garden_scores, in_garden, rows_of, score_with_three_kills }
 import ./scripted_helpers { first_helper_taking, script_after_load, two_blocks }
 
 table Mishap      | step: ScriptStep                      | failure: Str {
@@ -131,12 +131,7 @@ test "any helper can be killed at any moment, while others work" with scenarios 
 
 test "three kills on one tile fail that tile, and no other" with scenarios {
   in_garden(() => {
-    ran = simulate(
-      only: [:process_crash],
-      replay: "crash(Stdin.read_into, 1), crash(Stdin.read_into, 2), crash(Stdin.read_into, 3)",
-      () => run_command("score plants.csv --out out --helpers 2 --block-size 2 --max-blocks 3"),
-    )
-
+    ran = score_with_three_kills("")
     expect ran.stdout.starts_with("5 pairs scored, 1 without a score\n")
     expect rows_of("out/scores.csv")[1] == "Calcutta 4,Pisang Lilin,NA,NA,helper died"
     expect_only_unanswered_tiles_failed(ran)

@@ -2,7 +2,10 @@
 import random
 import server/scenarios { CommandResult, run_command, write_file }
 import ../trials { Trial }
-import ./fixtures { in_garden, options_for, plants_of, rows_of, score_mixed, with_failed_sample }
+import ./fixtures {
+  in_garden, options_for, plants_of, rows_of, score_mixed, score_with_three_kills,
+  with_failed_sample,
+}
 
 test "--mean adds a last column to partners.csv, and a last line to the summary" with scenarios {
   in_garden(() => {
@@ -50,13 +53,7 @@ test "a failed sample that comes first isn't named as the least related" with sc
 
 test "a pair that was lost with a helper is left out of its plants' means" with scenarios {
   in_garden(() => {
-    team = "--helpers 2 --block-size 2 --max-blocks 3"
-    ran = simulate(
-      only: [:process_crash],
-      replay: "crash(Stdin.read_into, 1), crash(Stdin.read_into, 2), crash(Stdin.read_into, 3)",
-      () => run_command("score plants.csv --out out {team} --partners 1 --mean"),
-    )
-
+    ran = score_with_three_kills("--partners 1 --mean")
     expect ran.exit_code == 1
     expect ran.stdout.lines()[2..] == ["lowest mean relatedness 0.322916: Pisang Lilin"]
     expect rows_of("out/partners.csv")[1..] == [

@@ -1,6 +1,6 @@
 // The minimum of shared markers that a pair needs for a score.
 import server/scenarios { CommandResult, run_command, write_file }
-import ./fixtures { in_garden, partly_called, rows_of, with_failed_sample }
+import ./fixtures { in_garden, partly_called, rows_of, score_with_three_kills, with_failed_sample }
 
 test "a pair with too few shared markers says so, and isn't ranked" with scenarios {
   in_garden(() => {
@@ -127,13 +127,7 @@ test "only eligible pairs count as below the minimum" with scenarios {
 
 test "pairs that were lost with a helper aren't counted as below the minimum" with scenarios {
   in_garden(() => {
-    command = "score plants.csv --out out --helpers 2 --block-size 2 --max-blocks 3 --min-shared 4"
-    ran = simulate(
-      only: [:process_crash],
-      replay: "crash(Stdin.read_into, 1), crash(Stdin.read_into, 2), crash(Stdin.read_into, 3)",
-      () => run_command(command),
-    )
-
+    ran = score_with_three_kills("--min-shared 4")
     expect ran.stdout.starts_with("2 pairs scored, 4 without a score\n")
     expect ran.stdout.ends_with("\n3 pairs below --min-shared 4\n")
   })
