@@ -2,7 +2,7 @@ import random
 import ./eligibility { Eligibility }
 import ./genotype { Ploidy }
 import ./placement { Placement }
-import ./teams { expect_nearly_fewest_loads }
+import ./teams { Few, Room, expect_nearly_fewest_loads }
 import ./trials { ploidies_of }
 
 // A helper as it sees itself, which checks each request against what it really holds.
@@ -290,7 +290,6 @@ test "a tile that hangs every helper is tried three times, and then given up" {
   expect tries == 3 and team.failures() == Map.of_pairs([(bad, Failure.timed_out)])
 }
 
-type Few = Int where 0 <= it < 4
 type Event = answer(Few, times: Few) | stall(Few) | kill(Few)
 
 fn Team.play(edit self, events: [Event], rounds: Int) {
@@ -311,7 +310,7 @@ fn Team.play(edit self, events: [Event], rounds: Int) {
 
 test "whatever the helpers do, and in any order, each tile gets one outcome" (
   extra_blocks: Few,
-  extra_room: Few,
+  room: Room,
   events: List<Event>,
   repeats: Few,
   left_out: List<(Few, Few)>,
@@ -323,7 +322,7 @@ test "whatever the helpers do, and in any order, each tile gets one outcome" (
     all.filter(tile => not left_out.any(((low, high)) => tile.low == low and tile.high == high))
   }
 
-  var team = Team.for_tiles(tiles, 4, 2 + extra_room)
+  var team = Team.for_tiles(tiles, 4, room)
   team.play(events, 4 * repeats + 1)
   team.finish()
   if not events.any(event => event is :kill(_)) { expect team.failures().is_empty() }
@@ -337,11 +336,11 @@ test "a tile doesn't fail while a healthy helper auditions on it" {
 
 test "one healthy helper, however slow, saves every tile from those that can't compare" (
   extra_blocks: Few,
-  extra_room: Few,
+  room: Room,
   choice: Few,
   events: List<Event>,
 ) {
-  var team = Team.new(4 + extra_blocks, 4, 2 + extra_room)
+  var team = Team.new(4 + extra_blocks, 4, room)
   team.dispatch()
   healthy = choice % team.helpers.count(fake => fake.is_running)
   for _ in 0..10 {

@@ -1,5 +1,6 @@
 // Runs with --roles or --ploidies.
 import server/scenarios { CommandResult, run_command, write_file }
+import ../teams { BlockSize, Shape }
 import ../trials { Trial }
 import ./fixtures { in_garden, options_for, plantation, plants_of, rows_of, score_mixed }
 import ./scripted_helpers { script_after_load }
@@ -136,15 +137,15 @@ fn plain_role(trial: Trial, plant: Size, other: Size) -> Str {
 
 test "the tables are those of a run on all pairs, less the pairs that aren't eligible" (
   trial: Trial,
-  shape: u8,
+  team: Shape,
+  block_size: BlockSize,
 ) with scenarios {
   if not trial.eligibility().is_restricted { return }
   in_garden(() => {
     (input, count) = (plants_of(trial), trial.plants.size)
     _ = run_command("score - --out all --helpers 1 --partners {count + 1}", input: input)
-    team =
-      "--block-size {1 + shape % 4} --max-blocks {2 + shape / 4 % 3} --helpers {1 + shape / 12 % 3}"
-    ran = run_command("score - --out out --partners 2 {team} {options_for(trial)}", input: input)
+    options = "--partners 2 --block-size {block_size} {team.options()} {options_for(trial)}"
+    ran = run_command("score - --out out {options}", input: input)
 
     var scores = List<Text>(), unscored = List.filled(count, 0)
     for row in rows_of("all/scores.csv")[1..] {

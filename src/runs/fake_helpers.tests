@@ -6,6 +6,7 @@ import ../blocks { Block }
 import ../genotype { Similarity }
 import ../main
 import ../protocol { Reply, Request }
+import ../teams { Few, Shape }
 import ./fixtures { plantation }
 
 // After `prompt_answers`, a process takes `time` for each answer, of which `ready` is the first.
@@ -112,20 +113,17 @@ pub fn run_troubled(plant_count: Int, options: Str, troubles: Troubles) -> Troub
   outcome
 }
 
-pub type Few = Int where 0 <= it < 4
+// A drawn run of several helpers, on blocks of two plants.
+pub data Job { size: Few, team: Shape } where team.helper_count >= 2
 
-// A run on blocks of two plants.
-pub data Shape { extra_blocks: Few, extra_helpers: Few, extra_room: Few }
+pub fn Job.block_count(self) -> Int { [3, 6, 9, 12][@size] }
 
-pub fn Shape.block_count(self) -> Int { 3 + 3 * @extra_blocks }
-
-pub fn Shape.run(self, troubles: Troubles) -> TroubledRun {
-  team = "--helpers {2 + @extra_helpers} --max-blocks {[2, 3, 4, 64][@extra_room]}"
-  run_troubled(2 * @block_count(), "--block-size 2 {team}", troubles)
+pub fn Job.run(self, troubles: Troubles) -> TroubledRun {
+  run_troubled(2 * @block_count(), "--block-size 2 {@team.options()}", troubles)
 }
 
 // The summary's first line, if every pair has a score but those of the bad block.
-pub fn Shape.summary(self, bad_block: Size?) -> Text {
+pub fn Job.summary(self, bad_block: Size?) -> Text {
   plants = 2 * @block_count()
   failed = if bad_block is none { 0 } else { 2 * plants - 3 }
   "{plants * (plants - 1) / 2 - failed} pairs scored, {failed} without a score"

@@ -1,7 +1,8 @@
 // Helpers that die, babble, are killed or run short of memory.
 import exec { Script, ScriptStep }
 import server/scenarios { CommandResult, run_command }
-import ./fake_helpers { Few, Shape, Troubles, run_troubled }
+import ../teams { Few }
+import ./fake_helpers { Job, Troubles, run_troubled }
 import ./fixtures { garden, garden_scores, in_garden, rows_of, score_with_three_kills }
 import ./scripted_helpers { first_helper_taking, script_after_load, two_blocks }
 
@@ -164,11 +165,11 @@ test "four helpers with memory for fewer blocks than their limit score every pai
   expect ran.summary == "44,850 pairs scored, 0 without a score"
 }
 
-test "more helpers lose no pair that one would score" (shape: Shape, amount: Few) with scenarios {
+test "more helpers lose no pair that one would score" (job: Job, amount: Few) with scenarios {
   troubles = each(
     Troubles { room: 2 + amount },
     Troubles { lifetime: 1 + amount },
     Troubles { places: 1 + amount },
   )
-  expect shape.run(troubles).summary.ends_with(", 0 without a score")
+  expect job.run(troubles).summary.ends_with(", 0 without a score")
 }

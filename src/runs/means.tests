@@ -1,6 +1,7 @@
 // Runs with --mean.
 import random
 import server/scenarios { CommandResult, run_command, write_file }
+import ../teams { BlockSize, Shape }
 import ../trials { Trial }
 import ./fixtures {
   in_garden, options_for, plants_of, rows_of, score_mixed, score_with_three_kills,
@@ -127,10 +128,12 @@ test "the summary names the first plant with the lowest mean, as it was given" w
   })
 }
 
-test "--mean adds its column and its line, and changes nothing else" (trial: Trial, shape: u8)
-    with scenarios {
+test "--mean adds its column and its line, and changes nothing else" (
+  trial: Trial,
+  block_size: BlockSize,
+) with scenarios {
   in_garden(() => {
-    options = "--helpers 1 --block-size {1 + shape % 4} --partners 2 {options_for(trial)}"
+    options = "--helpers 1 --block-size {block_size} --partners 2 {options_for(trial)}"
     plain = run_command("score - --out plain {options}", input: plants_of(trial))
     started = Exec.calls.size
     ran = run_command("score - --out out {options} --mean", input: plants_of(trial))
@@ -154,16 +157,18 @@ fn means_in(path: Str) -> Set<(Text, Text)> {
 
 test "a mean doesn't depend on the input's order, the blocks or --partners" (
   trial: Trial,
-  shape: u8,
+  team: Shape,
+  block_size: BlockSize,
+  seed: u8,
 ) with scenarios {
   in_garden(() => {
     (input, options) = (plants_of(trial), "--mean {options_for(trial)}")
     _ = run_command("score - --out listed --helpers 1 --partners 1 {options}", input: input)
 
-    var lines = input.lines(), rng = random.new(shape)
+    var lines = input.lines(), rng = random.new(seed)
     rng.shuffle(edit lines[1..])
-    team = "--block-size {1 + shape % 4} --helpers {1 + shape / 4 % 3}"
-    _ = run_command("score - --out shuffled {team} {options}", input: lines.join("\n"))
+    layout = "--block-size {block_size} {team.options()}"
+    _ = run_command("score - --out shuffled {layout} {options}", input: lines.join("\n"))
     expect means_in("shuffled/partners.csv") == means_in("listed/partners.csv")
   })
 }

@@ -2,7 +2,8 @@
 import exec { Script }
 import tasks
 import server/scenarios { CommandResult, main_host, run_command }
-import ./fake_helpers { Delay, Few, Shape, Troubles, run_troubled }
+import ../teams { Few, Room, Several }
+import ./fake_helpers { Delay, Job, Troubles, run_troubled }
 import ./fixtures { garden_scores, in_garden, rows_of }
 import ./scripted_helpers { first_helper_taking, script_after_load, two_blocks }
 
@@ -121,60 +122,61 @@ test "new processes that have no memory soon stop trying to take over" with scen
   expect hasty.summary == "190 pairs scored, 0 without a score"
 }
 
-type Several = Int where 0 <= it < 12
+type Lifetime = Int where 1 <= it <= 4
 
-data Deaths { bad_block: Several?, extra_room: Few?, extra_lifetime: Few? }
+// Drawn values for those fields of Troubles.
+data Deaths { bad_block: Several?, room: Room?, lifetime: Lifetime? }
 
-fn Deaths.troubles(self, shape: Shape, delays: [Delay]) -> Troubles {
+fn Deaths.troubles(self, job: Job, delays: [Delay]) -> Troubles {
   Troubles {
-    bad_block: @bad_block.map(block => Size(block % shape.block_count())),
-    room: @extra_room.map(extra => 2 + extra),
-    lifetime: @extra_lifetime.map(extra => 1 + extra),
+    bad_block: @bad_block.map(block => Size(block % job.block_count())),
+    room: @room,
+    lifetime: @lifetime,
     delays,
   }
 }
 
 test "whenever helpers hang, and whatever the others die of, the run soon ends" (
-  shape: Shape,
+  job: Job,
   deaths: Deaths,
   first: (Several, Several),
   second: (Several, Several),
 ) with scenarios {
   // At least one helper is left.
-  hangs = [first, second].first_items(1 + shape.extra_helpers)
+  hangs = [first, second].first_items(job.team.helper_count - 1)
     .map(((process, prompt_answers)) => { Delay { process, prompt_answers, time: 24h } })
 
-  troubles = deaths.troubles(shape, hangs)
-  ran = shape.run(troubles)
-  expect ran.summary == shape.summary(troubles.bad_block) and ran.time < 10s
+  troubles = deaths.troubles(job, hangs)
+  ran = job.run(troubles)
+  expect ran.summary == job.summary(troubles.bad_block) and ran.time < 10s
 }
 
 test "whenever helpers slow down, and by however much, the run soon ends" (
-  shape: Shape,
+  job: Job,
   deaths: Deaths,
   first: (Several, Several, Few),
   second: (Several, Several, Few),
 ) with scenarios {
   // At least one helper is quick.
-  delays = [first, second].first_items(1 + shape.extra_helpers)
+  delays = [first, second].first_items(job.team.helper_count - 1)
     .map(((process, prompt_answers, pace)) => {
       Delay { process, prompt_answers, time: [1900ms, 400ms, 2500ms, 24h][pace] }
     })
 
-  troubles = deaths.troubles(shape, delays)
-  ran = shape.run(troubles)
-  expect ran.summary == shape.summary(troubles.bad_block) and ran.time < 10s
+  troubles = deaths.troubles(job, delays)
+  ran = job.run(troubles)
+  expect ran.summary == job.summary(troubles.bad_block) and ran.time < 10s
 }
 
 test "the only helper with enough memory does all the work, however slow it is" (
-  shape: Shape,
+  job: Job,
   prompt_answers: Several,
 ) with scenarios {
   // Whichever of the first processes gets the memory is slow.
-  delays = List.filled_by(2 + shape.extra_helpers, process => {
+  delays = List.filled_by(job.team.helper_count, process => {
     Delay { process, prompt_answers: 3 + prompt_answers, time: 2500ms }
   })
 
   troubles = Troubles { places: 1, spare_room: each(0, 1), delays }
-  expect shape.run(troubles).summary == shape.summary(none)
+  expect job.run(troubles).summary == job.summary(none)
 }
