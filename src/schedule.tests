@@ -142,16 +142,20 @@ test "loads stay near the fewest that any schedule could need" {
   expect_nearly_fewest_loads(team.loads, block_count, limit)
 }
 
-test "equally quick helpers share the work evenly, whatever their limit" {
-  helper_count = each(2..5)
-  var team = Team.new(each(30, 47), helper_count, each(2, 3, 8, 29, 30, 31, 100, Int.max_value()))
-  var answered = List.filled(helper_count, 0)
-  team.finish_with((edit playing, helper) => {
+// Runs to the end with equally quick helpers, none of which may do much more than its share.
+fn Team.finish_evenly(edit self) {
+  var answered = List.filled(@helpers.size, 0)
+  @finish_with((edit playing, helper) => {
     playing.answer(helper)
     answered[helper] += 1
   })
 
-  expect answered.all(count => count * helper_count <= answered.sum() * 3 / 2)
+  expect answered.all(count => count * answered.size <= answered.sum() * 3 / 2)
+}
+
+test "equally quick helpers share the work evenly, whatever their limit" {
+  var team = Team.new(each(30, 47), each(2..5), each(2, 3, 8, 29, 30, 31, 100, Int.max_value()))
+  team.finish_evenly()
 }
 
 // The tiles of one block with each of the others.
@@ -168,13 +172,7 @@ test "one block that meets all the others has each loaded once" {
 test "helpers share one block's tiles evenly, whatever their limit" {
   helper_count = each(2..5)
   var team = Team.for_tiles(star(64), helper_count, each(2, 4, 100))
-  var answered = List.filled(helper_count, 0)
-  team.finish_with((edit playing, helper) => {
-    playing.answer(helper)
-    answered[helper] += 1
-  })
-
-  expect answered.all(count => count * helper_count <= answered.sum() * 3 / 2)
+  team.finish_evenly()
   expect team.loads == 63 + helper_count
 }
 
@@ -292,17 +290,19 @@ test "a tile that hangs every helper is tried three times, and then given up" {
 
 type Event = answer(Few, times: Few) | stall(Few) | kill(Few)
 
-fn Team.play(edit self, events: [Event], rounds: Int) {
+// If one helper is named as healthy, it's never killed, and no other finishes a comparison.
+fn Team.play(edit self, events: [Event], rounds: Int, healthy: Helper? = none) {
   for _ in 0..rounds {
     for event in events {
       @dispatch()
       match event {
         :answer(helper, times) => for _ in 0..=times {
-          @answer(helper)
+          is_comparing = @helpers[helper].owed is some(:send(:compare(_)))
+          if healthy is none or helper == healthy or not is_comparing { @answer(helper) }
           @dispatch()
         }
         :stall(helper) => @stall(helper)
-        :kill(helper) => @kill(helper, :died)
+        :kill(helper) => if helper != healthy { @kill(helper, :died) }
       }
     }
   }
@@ -343,22 +343,7 @@ test "one healthy helper, however slow, saves every tile from those that can't c
   var team = Team.new(4 + extra_blocks, 4, room)
   team.dispatch()
   healthy = choice % team.helpers.count(fake => fake.is_running)
-  for _ in 0..10 {
-    for event in events {
-      match event {
-        :answer(helper, times) => for _ in 0..=times {
-          is_comparing = team.helpers[helper].owed is some(:send(:compare(_)))
-          if helper == healthy or not is_comparing { team.answer(helper) }
-          team.dispatch()
-        }
-        :stall(helper) => team.stall(helper)
-        :kill(helper) => if helper != healthy { team.kill(helper, :died) }
-      }
-
-      team.dispatch()
-    }
-  }
-
+  team.play(events, 10, healthy)
   team.finish()
   expect team.failures().is_empty()
 }
