@@ -1,5 +1,5 @@
 // The built-in helper, run by itself.
-import server/scenarios { run_command }
+import server/scenarios { CommandResult, run_command }
 import ../main
 
 // A load of diploid plants with two markers each, which are packed in one byte.
@@ -46,5 +46,20 @@ test "a helper refuses what it should never be asked" with scenarios {
     expect_refusal("load 1 1 3\n", "same number of markers")
     expect_refusal(load(1, [0x03]), "record is invalid")
     expect_refusal("peel 1\n", "isn't a request")
+  })
+}
+
+test "a helper compares mixed ploidies, and has answered all that came before a refusal"
+    with scenarios {
+  scenarios.run(main.main, autostart: false, () => {
+    loads = concat([load(0, [0x11, 0x21]), "load 1 1 2\n", [u8(4), 0x44]])
+    confirmed = "ready\nloaded 0\nloaded 1\n"
+    input = concat([loads, "compare 0 0\ncompare 0 1\ndrop 1\n"])
+    expect run_command("helper --max-blocks 2", input: input) == CommandResult {
+      stdout: "{confirmed}scores 0 0 750000:2\nscores 0 1 500000:2 750000:2\ndropped 1\n",
+    }
+
+    ran = run_command("helper --max-blocks 2", input: loads + load(2, [0x11]))
+    expect ran.exit_code == 2 and ran.stdout == confirmed and ran.stderr.contains("limit")
   })
 }

@@ -1,10 +1,11 @@
 // Runs with --mean.
+import exec { Script }
 import random
 import server/scenarios { CommandResult, run_command, write_file }
 import ../teams { BlockSize, Shape }
 import ../trials { Trial }
 import ./fixtures {
-  in_garden, options_for, plants_of, rows_of, score_mixed, score_with_three_kills,
+  in_garden, mixed_ploidies, options_for, plants_of, rows_of, score_mixed, score_with_three_kills,
   with_failed_sample,
 }
 
@@ -63,6 +64,31 @@ test "a pair that was lost with a helper is left out of its plants' means" with 
       "Mbwazirume,1,Pisang Lilin,0.333333,3,0,0.583333",
       "1201K-1,1,Pisang Lilin,0.312500,4,0,0.666667",
     ]
+  })
+}
+
+test "if no helper can be started, no plant has the lowest mean" with scenarios {
+  in_garden(() => {
+    Exec.register("absent", Script { runnable: false })
+    ran = score_mixed("--helper-program absent --mean")
+    expect ran.exit_code == 1
+    expect ran.stdout.lines() == [
+      "0 pairs scored, 10 without a score",
+      "1 block, 0 loads, 0 bytes of plants sent",
+      "lowest mean relatedness NA",
+    ]
+  })
+}
+
+test "roles from standard input choose the pairs that a mean is over" with scenarios {
+  in_garden(() => {
+    write_file("mixed.csv", mixed_ploidies)
+    listed = "plant,role\nE,seed\nB,pollen\nD,pollen\n"
+    ran = run_command("score mixed.csv --out out --helpers 1 --roles - --mean", input: listed)
+    expect ran == CommandResult {
+      stdout: "2 pairs scored, 0 without a score\n1 block, 1 load, 9 bytes of plants sent\n"
+        + "8 pairs not eligible\nlowest mean relatedness 0.125000: D\n",
+    }
   })
 }
 

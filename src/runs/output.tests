@@ -2,7 +2,7 @@
 import io
 import tasks
 import server/scenarios { CommandResult, main_host, read_file, run_command, write_file }
-import ./fixtures { garden, garden_scores, in_garden, plantation, rows_of }
+import ./fixtures { garden, garden_scores, in_garden, mixed_ploidies, plantation, rows_of }
 
 test "a run writes both tables" with scenarios {
   in_garden(() => {
@@ -38,6 +38,15 @@ test "fewer than two plants make no pairs" with scenarios {
   })
 }
 
+test "an input with no plants has a summary of zeros" with scenarios {
+  in_garden(() => {
+    ran = run_command("score - --out out --helpers 1", input: "plant,ploidy,calls\n")
+    expect ran == CommandResult {
+      stdout: "0 pairs scored, 0 without a score\n0 blocks, 0 loads, 0 bytes of plants sent\n",
+    }
+  })
+}
+
 test "the summary's counts of pairs have commas" with scenarios {
   in_garden(() => {
     (option, expected) = each(
@@ -62,6 +71,19 @@ test "bad input writes nothing, and earlier results are never replaced" with sce
     write_file("out/scores.csv", "last year's")
     expect run_command("score plants.csv --out out").exit_code == 2
     expect read_file("out/scores.csv") == "last year's"
+  })
+}
+
+test "a spreadsheet's file is scored, but not a second time into the same folder" with scenarios {
+  in_garden(() => {
+    write_file("mixed.csv", "\u{feff}{mixed_ploidies}\n".replace("\n", "\r\n"))
+    command = "score mixed.csv --out out --helpers 1"
+    expect run_command("{command} --block-size 2 --max-blocks 2") == CommandResult {
+      stdout: "10 pairs scored, 0 without a score\n3 blocks, 4 loads, 18 bytes of plants sent\n",
+    }
+
+    expect run_command(command)
+      == CommandResult { exit_code: 2, stderr: "parents: \"out\": it already exists\n" }
   })
 }
 

@@ -27,6 +27,14 @@ test "a name with a carriage return is refused, and nothing is written" with sce
   })
 }
 
+test "a repeated name is refused at its second line" with scenarios {
+  in_garden(() => {
+    ran = run_command("score - --out out", input: "plant,ploidy,calls\nA,2,012\nB,2,210\nA,3,330\n")
+    expect_nothing_written(ran)
+    expect ran.stderr == "parents: line 4: there's already a plant named A\n"
+  })
+}
+
 test "the line of a plant that isn't used is still checked" with scenarios {
   in_garden(() => {
     ran = run_command("score - --out out --ploidies 4x2", input: "{mixed_ploidies}\nF,3,0004")
