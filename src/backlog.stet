@@ -2,9 +2,6 @@
 import ./blocks { BlockLimit, Count, Tile }
 import ./routes { Route }
 
-// Helpers are numbered from 0.
-pub type Helper = Size
-
 // The first `helper_count` routes are the helpers' own, and the rest are unclaimed.
 pub type Backlog { helper_count: Count, band_size: Size, routes: List<Route> }
 
@@ -30,17 +27,17 @@ pub fn Backlog.is_empty(self) -> Bool {
 
 pub fn Backlog.tiles(self) -> List<Tile> { @routes.flat_map(route => route) }
 
-pub fn Backlog.route_of(self, helper: Helper) -> read Route { @routes[helper] }
+pub fn Backlog.route_of(self, helper: blocks.HelperId) -> read Route { @routes[helper] }
 
 // Returns the tile that `next` would give this helper, if that would come from an unclaimed route.
-pub fn Backlog.next_unclaimed(self, helper: Helper) -> Tile? {
+pub fn Backlog.next_unclaimed(self, helper: blocks.HelperId) -> Tile? {
   if not @routes[helper].is_empty() { return none }
   (try @routes[@helper_count..].last()).last()
 }
 
 // Removes and returns the helper's next tile. When its route has ended, it gets an unclaimed one,
 // or else part of another helper's. `is_slow` has an item for each helper.
-pub fn Backlog.next(edit self, helper: Helper, is_slow: [Bool]) -> Tile? {
+pub fn Backlog.next(edit self, helper: blocks.HelperId, is_slow: [Bool]) -> Tile? {
   require helper < @helper_count
   claim every tile: Tile {
     if (old self).has(tile) { @has(tile) or result == tile }
@@ -58,7 +55,7 @@ pub fn Backlog.next(edit self, helper: Helper, is_slow: [Bool]) -> Tile? {
 }
 
 // A slow helper gives up work however little it has left, even though that costs loads.
-fn Backlog.choose_donor(self, is_slow: [Bool]) -> Helper? {
+fn Backlog.choose_donor(self, is_slow: [Bool]) -> blocks.HelperId? {
   List
     .filled_by(@helper_count, helper => helper)
     .filter(helper => is_slow[helper] or routes.is_worth_splitting(@routes[helper], @band_size))
@@ -66,7 +63,7 @@ fn Backlog.choose_donor(self, is_slow: [Bool]) -> Helper? {
 }
 
 // The donor keeps the half that it would do first, which needs the blocks that it holds now.
-fn Backlog.split(edit self, donor: Helper, receiver: Helper) {
+fn Backlog.split(edit self, donor: blocks.HelperId, receiver: blocks.HelperId) {
   claim every tile: Tile {
     if (old self).has(tile) { @has(tile) }
   }
@@ -90,7 +87,7 @@ pub fn Backlog.remove(edit self, tile: Tile) {
 }
 
 // Makes `tile` the helper's next one again.
-pub fn Backlog.put_back(edit self, helper: Helper, tile: Tile) {
+pub fn Backlog.put_back(edit self, helper: blocks.HelperId, tile: Tile) {
   claim every other: Tile {
     if (old self).has(other) or other == tile { @has(other) }
   }
@@ -99,7 +96,7 @@ pub fn Backlog.put_back(edit self, helper: Helper, tile: Tile) {
 }
 
 // Hands the helper's whole route to whichever helper next needs one.
-pub fn Backlog.release(edit self, helper: Helper) {
+pub fn Backlog.release(edit self, helper: blocks.HelperId) {
   claim every tile: Tile {
     if (old self).has(tile) { @has(tile) }
   }

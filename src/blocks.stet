@@ -1,4 +1,4 @@
-// How plants are grouped into blocks, and pairs of plants into tiles.
+// How plants and helpers are numbered, and how plants are grouped into blocks and pairs into tiles.
 
 // Plants are numbered from 0 in the order of the input.
 pub type Plant = Size
@@ -7,6 +7,9 @@ pub type Plant = Size
 pub type Place = Size
 pub type Block = Size
 pub type Count = Int where it >= 1
+
+// Helpers are numbered from 0. A process that replaces another takes over its number.
+pub type HelperId = Size
 
 // How many blocks a helper may hold. With fewer than two, it couldn't compare different blocks.
 pub type BlockLimit = Int where it >= 2

@@ -1,5 +1,4 @@
 // Finds the helpers that hold a run up, though no one answer of theirs is late.
-import ./backlog { Helper }
 import ./blocks { Count }
 
 type Pace {
@@ -17,15 +16,15 @@ pub fn Paces.new(helper_count: Count) -> Paces {
   Paces { paces: List.filled(helper_count, Pace {}) }
 }
 
-pub fn Paces.note_answer(edit self, helper: Helper, time: Duration) {
+pub fn Paces.note_answer(edit self, helper: blocks.HelperId, time: Duration) {
   @paces[helper].answer_time = @paces[helper].average_with(time)
 }
 
-pub fn Paces.note_loss(edit self, helper: Helper) { @paces[helper] = Pace {} }
+pub fn Paces.note_loss(edit self, helper: blocks.HelperId) { @paces[helper] = Pace {} }
 
 // `asked_at` has just the busy helpers. Those of a like pace don't outpace each other, since the
 // backlog shares their work evenly already, and sharing more of it would only cost loads.
-pub fn Paces.note_idle(edit self, asked_at: Map<Helper, Duration>, now: Duration) {
+pub fn Paces.note_idle(edit self, asked_at: Map<blocks.HelperId, Duration>, now: Duration) {
   if asked_at.size == @paces.size { return }
 
   var quickest = forever
@@ -42,6 +41,6 @@ pub fn Paces.note_idle(edit self, asked_at: Map<Helper, Duration>, now: Duration
   }
 }
 
-pub fn Paces.has_lagged(self, helper: Helper, time: Duration, now: Duration) -> Bool {
+pub fn Paces.has_lagged(self, helper: blocks.HelperId, time: Duration, now: Duration) -> Bool {
   @paces[helper].outpaced_at is some(since) and now - since >= time
 }
