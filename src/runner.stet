@@ -89,7 +89,7 @@ pub fn run(
     placement: placed,
     scores: ScoreFile { file: scratch },
     schedule: Schedule.new(placed.tiles(pairs), options.helper_count, options.max_blocks),
-    paces: Paces.new(options.helper_count),
+    paces: Paces.new(options.helper_count, options.patience),
     processes: Children<blocks.HelperId>.new(link.piece_bytes),
   }
 
@@ -111,17 +111,8 @@ pub fn run(
   )
 }
 
-fn Runner.has_waited(self, helper: blocks.HelperId, time: Duration, now: Duration) -> Bool {
-  @asked_at.get(helper) is some(asked) and now - asked >= time
-}
-
-// A helper that only lags is left alone if the others have shown that they'd die taking over.
 fn Runner.slow_helpers(self, now: Duration) -> List<Bool> {
-  has_relief = @schedule.has_relief()
-  List.filled_by(@options.helper_count, helper => {
-    @has_waited(helper, @options.patience, now)
-      or (@paces.has_lagged(helper, @options.patience, now) and has_relief)
-  })
+  @paces.slow_helpers(@asked_at, @schedule.has_relief(), now)
 }
 
 fn Runner.end_overdue(edit self, now: Duration) {
@@ -138,8 +129,8 @@ fn Runner.end_overdue(edit self, now: Duration) {
     asked_at.get(helper) is some(asked) and now - asked >= timeout
   }
 
-  for helper, _ in @asked_at {
-    if @has_waited(helper, @options.timeout, now) { @processes.set_time_limit(helper, 0s) }
+  for helper, asked in @asked_at {
+    if now - asked >= @options.timeout { @processes.set_time_limit(helper, 0s) }
   }
 }
 
@@ -157,7 +148,7 @@ fn Runner.dispatch(edit self, now: Duration) {
     }
   }
 
-  @paces.note_idle(@asked_at, now)
+  @paces.mark_outpaced(@asked_at, now)
 }
 
 fn Options.command(self) -> Command {
