@@ -15,7 +15,8 @@ import ./placement { Placement }
 import ./plants { Plants }
 import ./protocol { Reply }
 import ./results { Results, ScoreFile }
-import ./schedule { Action, Report, Schedule }
+import ./schedule { Schedule }
+import ./seats { Action, Report }
 import ./stopwatch { Stopwatch }
 
 pub data Options {

@@ -1,37 +1,11 @@
 // Decides what each helper does next. It uses no ports: runner.stet tells it what has happened.
 import ./backlog { Backlog }
 import ./blocks { Block, BlockLimit, Count, Tile }
-import ./holdings { Holdings, Step }
+import ./holdings { Step }
 import ./ledger { Failure, Ledger }
+import ./seats { Action, Report, Seat }
 
-pub type Action = start | send(Step)
-
-// What a helper says it has done. For a comparison, that includes where its scores were put.
-pub type Report = ready | loaded(Block) | dropped(Block) | compared(Tile, offset: Size)
-
-// A helper's process is started only when there's a tile for it, and never again once it's retired.
-type ProcessState = absent | starting | ready | retired
-
-type Seat {
-  holdings: Holdings,
-  process: ProcessState = :absent,
-  tile: Tile? = none,
-  audition: Tile? = none,   // A scored tile, which this process repeats to show that it can.
-  most_compared: Size = 0,  // The most blocks in any tile that this process has finished.
-  failed_starts: Size = 0,
-}
-  claim @process is :ready or @holdings.awaiting is none
-
-spec fn Seat.owes_answer(self) -> Bool { @process is :starting or @holdings.awaiting is not none }
-
-fn Seat.can_do_any_tile(self) -> Bool { @most_compared == 2 }
-
-fn Seat.can_take_action(self) -> Bool {
-  @process is :absent | :ready and @holdings.awaiting is none
-}
-
-// A tile may be given up once it has cost this many helpers, and a helper is retired once it has
-// failed to start this many times in a row.
+// A tile may be given up once it has cost this many helpers.
 const max_attempts = 3
 
 // No tile costs more helpers than this. Together with the limit on starts, that makes every run
@@ -90,7 +64,7 @@ pub fn Schedule.new(tiles: List<Tile>, helper_count: Count, limit: BlockLimit) -
     tiles: proof_only(tiles),
     ledger: Ledger.new(),
     backlog: Backlog.new(tiles, helper_count, limit),
-    seats: List.filled(helper_count, Seat { holdings: Holdings.new(limit) }),
+    seats: List.filled(helper_count, Seat.new(limit)),
     last_block: tiles.max_by(tile => tile.high)?.high else 0,
   }
 }
@@ -98,12 +72,7 @@ pub fn Schedule.new(tiles: List<Tile>, helper_count: Count, limit: BlockLimit) -
 pub fn Schedule.is_finished(self) -> Bool {
   claim if result { @ledger.is_complete(@tiles) }
 
-  @backlog.is_empty() and @seats.all(seat => @unsettled_tile(seat) is none)
-}
-
-fn Schedule.unsettled_tile(self, seat: Seat) -> Tile? {
-  tile = try seat.tile
-  if @ledger.is_settled(tile) { none } else { tile }
+  @backlog.is_empty() and @seats.all(seat => seat.unsettled_tile(@ledger) is none)
 }
 
 // Returns none if the helper is busy, or there's nothing for it to do at present. `is_slow` says
@@ -132,42 +101,31 @@ pub fn Schedule.next_action(edit self, helper: blocks.HelperId, is_slow: [Bool])
   }
 
   if not @seats[helper].can_take_action() { return none }
-  tile =
-    try (@seats[helper].audition else @unsettled_tile(@seats[helper]) else @assign(helper, is_slow))
-  edit seat = @seats[helper]
-  if seat.process is :absent {
-    seat.process = :starting
-    return :start
-  }
-
-  :send(seat.holdings.request(tile, @backlog.route_of(helper)))
+  tile = try (@seats[helper].current_tile(@ledger) else @assign(helper, is_slow))
+  @seats[helper].next_action(tile, @backlog.route_of(helper))
 }
 
 // Finds a tile for a helper that has nothing to do.
 fn Schedule.assign(edit self, helper: blocks.HelperId, is_slow: [Bool]) -> Tile? {
-  proved require @unsettled_tile(@seats[helper]) is none
+  proved require @seats[helper].unsettled_tile(@ledger) is none
 
   is_held_back = @backlog.next_unclaimed(helper) is some(first) and not @may_try(helper, first)
-  @seats[helper].tile = if is_held_back { none } else { @backlog.next(helper, is_slow) }
+  @seats[helper].give(if is_held_back { none } else { @backlog.next(helper, is_slow) })
   if @seats[helper].tile is some(tile) { return tile }
 
   if @stalled_tile(helper, is_slow) is some(tile) {
     // For a new process, standing in is an audition too.
     if not @seats[helper].can_do_any_tile() { @auditions += 1 }
-    @seats[helper].tile = tile
+    @seats[helper].give(tile)
     return tile
   }
 
   if not @needs_audition(is_slow) { return none }
   tile = try @audition_tile()
   @auditions += 1
-  if @ledger.is_settled(tile) {
-    @seats[helper].audition = tile
-  } else {
-    @backlog.remove(tile)
-    @seats[helper].tile = tile
-  }
-
+  is_repeat = @ledger.is_settled(tile)
+  if not is_repeat { @backlog.remove(tile) }
+  @seats[helper].give(tile, is_repeat)
   tile
 }
 
@@ -175,7 +133,7 @@ fn Schedule.assign(edit self, helper: blocks.HelperId, is_slow: [Bool]) -> Tile?
 // in for them, and the first answer counts.
 fn Schedule.stalled_tile(self, stand_in: blocks.HelperId, is_slow: [Bool]) -> Tile? {
   for seat in @seats {
-    tile = @unsettled_tile(seat) else continue
+    tile = seat.unsettled_tile(@ledger) else continue
     workers =
       List.filled_by(@seats.size, helper => helper).filter(helper => @seats[helper].tile == tile)
     if workers.all(helper => is_slow[helper]) and @may_try(stand_in, tile) { return tile }
@@ -194,7 +152,7 @@ fn Schedule.may_try(self, helper: blocks.HelperId, tile: Tile) -> Bool {
   own = @seats[helper].most_compared
   if own >= tile.block_count() { return @can_add_worker(tile, workers) }
   spare_attempts == 1 and not @seats.any(seat => {
-    seat.tile != tile and (seat.most_compared > own or @unsettled_tile(seat) is not none)
+    seat.tile != tile and (seat.most_compared > own or seat.unsettled_tile(@ledger) is not none)
   })
 }
 
@@ -209,7 +167,7 @@ fn Schedule.can_add_worker(self, tile: Tile, workers: Int) -> Bool {
 // if there's no other to wait for, a new process earns the attempt, by comparing another tile.
 fn Schedule.needs_audition(self, is_slow: [Bool]) -> Bool {
   for helper, seat in @seats {
-    is_working = (seat.audition else @unsettled_tile(seat)) is not none
+    is_working = seat.current_tile(@ledger) is not none
     if (is_working or seat.can_do_any_tile()) and not is_slow[helper] { return false }
   }
 
@@ -218,7 +176,7 @@ fn Schedule.needs_audition(self, is_slow: [Bool]) -> Bool {
 
 // Whether any helper is likely to be able to take work over from another.
 pub fn Schedule.has_relief(self) -> Bool {
-  @auditions < max_auditions or @seats.any(seat => seat.can_do_any_tile() and seat.tile is none)
+  @auditions < max_auditions or @seats.any(seat => seat.can_do_any_tile() and seat.is_spare())
 }
 
 // An audition needs two full blocks, so it avoids the last one unless there's hardly any choice. A
@@ -269,26 +227,6 @@ pub fn Schedule.accept(edit self, helper: blocks.HelperId, report: Report) -> Bo
   true
 }
 
-fn Seat.accept(edit self, report: Report) -> Bool {
-  is_expected = match report {
-    :ready => @process is :starting
-    :loaded(block) => @holdings.confirm(:load(block))
-    :dropped(block) => @holdings.confirm(:drop(block))
-    :compared(tile, _) => @holdings.confirm(:compare(tile))
-  }
-
-  if is_expected {
-    @process = :ready
-    @failed_starts = 0
-    if report is :compared(tile, _) {
-      @most_compared = max(@most_compared, tile.block_count())
-      @audition = none
-    }
-  }
-
-  is_expected
-}
-
 // Records that the helper's process has ended, and offers its unfinished work to every helper,
 // including its own replacement.
 pub fn Schedule.lose(edit self, helper: blocks.HelperId, cause: Failure, is_slow: [Bool]) {
@@ -301,8 +239,9 @@ pub fn Schedule.lose(edit self, helper: blocks.HelperId, cause: Failure, is_slow
   }
 
   // A loss counts once, against that helper's own tile, and never gives a tile scores.
+  spec own = if old @seats[helper].is_repeat { none } else { old @seats[helper].tile }
   claim every tile, count in @losses {
-    count <= ((old @losses).get(tile) else 0) + if old @seats[helper].tile == tile { 1 } else { 0 }
+    count <= ((old @losses).get(tile) else 0) + if own == tile { 1 } else { 0 }
   }
 
   claim every tile, outcome in @ledger.outcomes {
@@ -311,7 +250,7 @@ pub fn Schedule.lose(edit self, helper: blocks.HelperId, cause: Failure, is_slow
 
   // A helper that ends before it's ready has seen nothing of its tile, which isn't to blame.
   var handed_on: Tile? = none
-  if @unsettled_tile(@seats[helper]) is some(tile) {
+  if @seats[helper].unsettled_tile(@ledger) is some(tile) {
     if @seats[helper].process is :ready {
       @losses.increment(tile)
       if cause is :timed_out { @timeouts.increment(tile) }
@@ -344,17 +283,6 @@ fn Schedule.needs_new_process(self, helper: blocks.HelperId, tile: Tile) -> Bool
     and not was_new
     and not seat.is_on_last_start()
     and @can_add_worker(tile, others)
-}
-
-fn Seat.is_on_last_start(self) -> Bool {
-  @process is :starting and @failed_starts + 1 >= max_attempts
-}
-
-// Leaves `tile` for the seat's next process.
-fn Seat.vacate(edit self, tile: Tile?) {
-  failed_starts = if @process is :starting { @failed_starts + 1 } else { 0 }
-  process: ProcessState = if @is_on_last_start() { :retired } else { :absent }
-  self = Seat { holdings: Holdings.new(@holdings.limit), process, tile, failed_starts }
 }
 
 fn Schedule.retry_or_give_up(
