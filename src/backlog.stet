@@ -1,5 +1,5 @@
 // The tiles that no helper has started, and how they move from one helper to another.
-import ./blocks { BlockLimit, Count, Tile }
+import ./blocks { BlockLimit, Count, HelperId, Tile }
 import ./routes { Route }
 
 // The first `helper_count` routes are the helpers' own, and the rest are unclaimed.
@@ -27,17 +27,17 @@ pub fn Backlog.is_empty(self) -> Bool {
 
 pub fn Backlog.tiles(self) -> List<Tile> { @routes.flat_map(route => route) }
 
-pub fn Backlog.route_of(self, helper: blocks.HelperId) -> read Route { @routes[helper] }
+pub fn Backlog.route_of(self, helper: HelperId) -> read Route { @routes[helper] }
 
 // Returns the tile that `next` would give this helper, if that would come from an unclaimed route.
-pub fn Backlog.next_unclaimed(self, helper: blocks.HelperId) -> Tile? {
+pub fn Backlog.next_unclaimed(self, helper: HelperId) -> Tile? {
   if not @routes[helper].is_empty() { return none }
   (try @routes[@helper_count..].last()).last()
 }
 
 // Removes and returns the helper's next tile. When its route has ended, it gets an unclaimed one,
 // or else part of another helper's. `is_slow` has an item for each helper.
-pub fn Backlog.next(edit self, helper: blocks.HelperId, is_slow: [Bool]) -> Tile? {
+pub fn Backlog.next(edit self, helper: HelperId, is_slow: [Bool]) -> Tile? {
   require helper < @helper_count
   claim every tile: Tile {
     if (old self).has(tile) { @has(tile) or result == tile }
@@ -55,7 +55,7 @@ pub fn Backlog.next(edit self, helper: blocks.HelperId, is_slow: [Bool]) -> Tile
 }
 
 // A slow helper gives up work however little it has left, even though that costs loads.
-fn Backlog.choose_donor(self, is_slow: [Bool]) -> blocks.HelperId? {
+fn Backlog.choose_donor(self, is_slow: [Bool]) -> HelperId? {
   List
     .filled_by(@helper_count, helper => helper)
     .filter(helper => is_slow[helper] or routes.is_worth_splitting(@routes[helper], @band_size))
@@ -63,7 +63,7 @@ fn Backlog.choose_donor(self, is_slow: [Bool]) -> blocks.HelperId? {
 }
 
 // The donor keeps the half that it would do first, which needs the blocks that it holds now.
-fn Backlog.split(edit self, donor: blocks.HelperId, receiver: blocks.HelperId) {
+fn Backlog.split(edit self, donor: HelperId, receiver: HelperId) {
   claim every tile: Tile {
     if (old self).has(tile) { @has(tile) }
   }
@@ -87,7 +87,7 @@ pub fn Backlog.remove(edit self, tile: Tile) {
 }
 
 // Makes `tile` the helper's next one again.
-pub fn Backlog.put_back(edit self, helper: blocks.HelperId, tile: Tile) {
+pub fn Backlog.put_back(edit self, helper: HelperId, tile: Tile) {
   claim every other: Tile {
     if (old self).has(other) or other == tile { @has(other) }
   }
@@ -96,7 +96,7 @@ pub fn Backlog.put_back(edit self, helper: blocks.HelperId, tile: Tile) {
 }
 
 // Hands the helper's whole route to whichever helper next needs one.
-pub fn Backlog.release(edit self, helper: blocks.HelperId) {
+pub fn Backlog.release(edit self, helper: HelperId) {
   claim every tile: Tile {
     if (old self).has(tile) { @has(tile) }
   }

@@ -1,6 +1,6 @@
 const nobody_slow: [Bool] = [false, false]
 
-fn Backlog.drain(edit self, helper: blocks.HelperId, is_slow: [Bool]) -> Text {
+fn Backlog.drain(edit self, helper: HelperId, is_slow: [Bool]) -> Text {
   var tiles = List<Text>()
   while @next(helper, is_slow) is some(tile) { tiles.push("{tile.low}{tile.high}") }
   tiles.join(" ")

@@ -3,7 +3,7 @@ import children { Children }
 import io
 import streams
 import ./protocol { Reply, Request }
-import ./blocks
+import ./blocks { HelperId }
 
 // A block is sent in pieces of this size, so the scheduler never holds a whole one.
 pub const piece_bytes = 256 << 10
@@ -14,13 +14,13 @@ data ByteRange { start: Size, end: Size }
 
 // What's still to be sent is `unsent`, and then these `ranges` of the records file.
 pub unique type Link {
-  helper: blocks.HelperId,
+  helper: HelperId,
   lines: streams.LineReader,
   unsent: List<u8> = [],
   ranges: Deque<ByteRange> = Deque(),
 }
 
-pub fn Link.new(helper: blocks.HelperId, max_reply_bytes: Size) -> Link {
+pub fn Link.new(helper: HelperId, max_reply_bytes: Size) -> Link {
   Link { helper, lines: streams.LineReader.new_fail_fast(max_reply_bytes) }
 }
 
@@ -38,7 +38,7 @@ pub fn Link.queue_records(edit self, offset: Size, size: Size) {
 fn Link.is_sending(self) -> Bool { not @unsent.is_empty() or not @ranges.is_empty() }
 
 // Sends as much as there's room for, without waiting. Call it again when the pipe is writable.
-pub fn Link.send_more(edit self, edit processes: Children<blocks.HelperId>, records: io.File) {
+pub fn Link.send_more(edit self, edit processes: Children<HelperId>, records: io.File) {
   while @is_sending() {
     if @unsent.is_empty() { @read_piece(records) }
 

@@ -33,11 +33,11 @@ fn Paces.lags(self, helper: HelperId, now: Duration) -> Bool {
   @paces[helper].outpaced_at is some(since) and now - since >= @patience
 }
 
-pub fn Paces.note_answer(edit self, helper: blocks.HelperId, time: Duration) {
+pub fn Paces.note_answer(edit self, helper: HelperId, time: Duration) {
   @paces[helper].answer_time = @paces[helper].average_with(time)
 }
 
-pub fn Paces.note_loss(edit self, helper: blocks.HelperId) { @paces[helper] = Pace {} }
+pub fn Paces.note_loss(edit self, helper: HelperId) { @paces[helper] = Pace {} }
 
 // Marks each busy helper that an idle one is over twice as quick as, and unmarks the idle ones.
 // Those of a like pace don't outpace each other, since the backlog shares their work evenly

@@ -1,5 +1,5 @@
 // These helpers have just been asked for something, and the others are idle.
-fn Paces.ask(edit self, helpers: [blocks.HelperId], now: Duration) {
+fn Paces.ask(edit self, helpers: [HelperId], now: Duration) {
   @mark_outpaced(Map.of(helpers, helper => (helper, now)), now)
 }
 

@@ -4,7 +4,7 @@ import cli
 import exec
 import io
 import tasks
-import ./blocks { BlockLimit, Count, Plant, Tile }
+import ./blocks { BlockLimit, Count, HelperId, Plant, Tile }
 import ./eligibility { Eligibility }
 import ./genotype { Similarity }
 import ./holdings { Step }
@@ -38,13 +38,13 @@ unique type Runner {
   scores: ScoreFile,
   schedule: Schedule,
   paces: Paces,
-  processes: Children<blocks.HelperId>,
-  links: Map<blocks.HelperId, Link> = Map(),         // A helper that's being stopped has none.
-  asked_at: Map<blocks.HelperId, Duration> = Map(),  // Times are by the run's stopwatch.
+  processes: Children<HelperId>,
+  links: Map<HelperId, Link> = Map(),         // A helper that's being stopped has none.
+  asked_at: Map<HelperId, Duration> = Map(),  // Times are by the run's stopwatch.
   traffic: Traffic = Traffic {},
 }
   // A helper is timed if it owes an answer, and only then.
-  claim every helper: blocks.HelperId { @asked_at.has(helper) == @schedule.is_waiting_for(helper) }
+  claim every helper: HelperId { @asked_at.has(helper) == @schedule.is_waiting_for(helper) }
 
 // Has helpers compare every eligible pair, until each has an answer or has been given up.
 pub fn run(
@@ -81,7 +81,7 @@ pub fn run(
 
   // A helper has no time limit but the one that's kept by the stopwatch.
   claim never uses Children.set_time_limit except [Runner.end_overdue]
-  claim before Children<blocks.HelperId>.add(_, _, _, limit, _) { limit == forever }
+  claim before Children<HelperId>.add(_, _, _, limit, _) { limit == forever }
 
   placed = Placement.new(pairs, options.block_size, options.max_blocks)
   var runner = Runner {
@@ -91,7 +91,7 @@ pub fn run(
     scores: ScoreFile { file: scratch },
     schedule: Schedule.new(placed.tiles(pairs), options.helper_count, options.max_blocks),
     paces: Paces.new(options.helper_count, options.patience),
-    processes: Children<blocks.HelperId>.new(link.piece_bytes),
+    processes: Children<HelperId>.new(link.piece_bytes),
   }
 
   var watch = Stopwatch.new()
@@ -121,12 +121,10 @@ fn Runner.end_overdue(edit self, now: Duration) {
   spec asked_at = old @asked_at
   spec timeout = old @options.timeout
   claim every helper, asked in asked_at {
-    if now - asked >= timeout {
-      Children<blocks.HelperId>.set_time_limit(_, helper, 0s) called
-    }
+    if now - asked >= timeout { Children<HelperId>.set_time_limit(_, helper, 0s) called }
   }
 
-  claim before Children<blocks.HelperId>.set_time_limit(_, helper, _) {
+  claim before Children<HelperId>.set_time_limit(_, helper, _) {
     asked_at.get(helper) is some(asked) and now - asked >= timeout
   }
 
@@ -159,7 +157,7 @@ fn Options.command(self) -> Command {
   "{program.setting()} helper --max-blocks {@max_blocks}"
 }
 
-fn Runner.start(edit self, helper: blocks.HelperId) {
+fn Runner.start(edit self, helper: HelperId) {
   setup = exec.Start {
     input: :pipe,
     output: :pipe,
@@ -175,7 +173,7 @@ fn Runner.start(edit self, helper: blocks.HelperId) {
   @links[helper] = Link.new(helper, protocol.max_reply_bytes(block_size * block_size))
 }
 
-fn Runner.send(edit self, helper: blocks.HelperId, step: Step) {
+fn Runner.send(edit self, helper: HelperId, step: Step) {
   // Only a load sends records, and each is that of a plant in its block.
   spec placed = old @placement
   spec size = old @plants.record_bytes
@@ -205,7 +203,7 @@ fn Runner.send(edit self, helper: blocks.HelperId, step: Step) {
   pipes.send_more(edit @processes, @plants.records)
 }
 
-fn Runner.handle(edit self, take event: children.Event<blocks.HelperId>, now: Duration) {
+fn Runner.handle(edit self, take event: children.Event<HelperId>, now: Duration) {
   match take event {
     :output(helper, arrived) => @receive(helper, arrived, now) catch InvalidReply(_) {
       _ = @links.swap_remove(helper)
@@ -226,7 +224,7 @@ fn Runner.handle(edit self, take event: children.Event<blocks.HelperId>, now: Du
   }
 }
 
-fn Runner.receive(edit self, helper: blocks.HelperId, take arrived: List<u8>, now: Duration) {
+fn Runner.receive(edit self, helper: HelperId, take arrived: List<u8>, now: Duration) {
   // The schedule is told only what the reply that was just read says.
   claim before Schedule.accept(_, reporter, report) {
     reporter == helper and last Link.next_reply(_, _) returned some(reply) and match report {

@@ -1,6 +1,6 @@
 // Decides what each helper does next. It uses no ports: runner.stet tells it what has happened.
 import ./backlog { Backlog }
-import ./blocks { Block, BlockLimit, Count, Tile }
+import ./blocks { Block, BlockLimit, Count, HelperId, Tile }
 import ./holdings { Step }
 import ./ledger { Failure, Ledger }
 import ./seats { Action, Report, Seat }
@@ -48,14 +48,14 @@ pub type Schedule {
   }
 
 // Whether the helper has been started or sent a request, and has neither answered nor been lost.
-pub spec fn Schedule.is_waiting_for(self, helper: blocks.HelperId) -> Bool {
+pub spec fn Schedule.is_waiting_for(self, helper: HelperId) -> Bool {
   helper < @seats.size and @seats[helper].owes_answer()
 }
 
 pub fn Schedule.new(tiles: List<Tile>, helper_count: Count, limit: BlockLimit) -> Schedule {
   claim result.tiles == tiles
   claim result.ledger.outcomes.is_empty() and result.losses.is_empty()
-  claim every helper: blocks.HelperId { not result.is_waiting_for(helper) }
+  claim every helper: HelperId { not result.is_waiting_for(helper) }
   claim every seat in result.seats {
     seat.holdings.limit == limit and seat.holdings.loaded.is_empty()
   }
@@ -77,7 +77,7 @@ pub fn Schedule.is_finished(self) -> Bool {
 
 // Returns none if the helper is busy, or there's nothing for it to do at present. `is_slow` says
 // which helpers have held the run up for longer than the user is willing to wait.
-pub fn Schedule.next_action(edit self, helper: blocks.HelperId, is_slow: [Bool]) -> Action? {
+pub fn Schedule.next_action(edit self, helper: HelperId, is_slow: [Bool]) -> Action? {
   claim identical(@ledger, old @ledger) and identical(@losses, old @losses)
 
   // Each request is allowed by what this helper has confirmed so far.
@@ -95,7 +95,7 @@ pub fn Schedule.next_action(edit self, helper: blocks.HelperId, is_slow: [Bool])
     held.loaded.has(both.low) and held.loaded.has(both.high)
   }
 
-  claim every other: blocks.HelperId {
+  claim every other: HelperId {
     @is_waiting_for(other)
       == ((old self).is_waiting_for(other) or (other == helper and result is not none))
   }
@@ -106,7 +106,7 @@ pub fn Schedule.next_action(edit self, helper: blocks.HelperId, is_slow: [Bool])
 }
 
 // Finds a tile for a helper that has nothing to do.
-fn Schedule.assign(edit self, helper: blocks.HelperId, is_slow: [Bool]) -> Tile? {
+fn Schedule.assign(edit self, helper: HelperId, is_slow: [Bool]) -> Tile? {
   proved require @seats[helper].unsettled_tile(@ledger) is none
 
   is_held_back = @backlog.next_unclaimed(helper) is some(first) and not @may_try(helper, first)
@@ -131,7 +131,7 @@ fn Schedule.assign(edit self, helper: blocks.HelperId, is_slow: [Bool]) -> Tile?
 
 // Returns a tile that only slow helpers are working on. They carry on beside the helper that stands
 // in for them, and the first answer counts.
-fn Schedule.stalled_tile(self, stand_in: blocks.HelperId, is_slow: [Bool]) -> Tile? {
+fn Schedule.stalled_tile(self, stand_in: HelperId, is_slow: [Bool]) -> Tile? {
   for seat in @seats {
     tile = seat.unsettled_tile(@ledger) else continue
     workers =
@@ -145,7 +145,7 @@ fn Schedule.stalled_tile(self, stand_in: blocks.HelperId, is_slow: [Bool]) -> Ti
 // If memory is short, each new process may die while the older ones are well. So a tile's third
 // attempt is kept for a process that has finished a tile as large, while there is one or may yet
 // be.
-fn Schedule.may_try(self, helper: blocks.HelperId, tile: Tile) -> Bool {
+fn Schedule.may_try(self, helper: HelperId, tile: Tile) -> Bool {
   workers = @seats.count(seat => seat.tile == tile)
   spare_attempts = @attempts_left(tile) - workers
   if spare_attempts > 1 { return true }
@@ -192,7 +192,7 @@ fn Schedule.audition_tile(self) -> Tile? {
 }
 
 // Returns false, and changes nothing, if the report isn't the answer that the helper owed.
-pub fn Schedule.accept(edit self, helper: blocks.HelperId, report: Report) -> Bool {
+pub fn Schedule.accept(edit self, helper: HelperId, report: Report) -> Bool {
   // Only the helper's own report of a load makes that block count as loaded.
   claim every block in @seats[helper].holdings.loaded {
     (old @seats[helper].holdings.loaded).has(block) or report == :loaded(block)
@@ -217,7 +217,7 @@ pub fn Schedule.accept(edit self, helper: blocks.HelperId, report: Report) -> Bo
     result and @ledger.outcomes.get(tile) == ((old @ledger.outcomes).get(tile) else :scored(offset))
   }
 
-  claim every other: blocks.HelperId {
+  claim every other: HelperId {
     @is_waiting_for(other)
       == ((old self).is_waiting_for(other) and not (other == helper and result))
   }
@@ -229,12 +229,12 @@ pub fn Schedule.accept(edit self, helper: blocks.HelperId, report: Report) -> Bo
 
 // Records that the helper's process has ended, and offers its unfinished work to every helper,
 // including its own replacement.
-pub fn Schedule.lose(edit self, helper: blocks.HelperId, cause: Failure, is_slow: [Bool]) {
+pub fn Schedule.lose(edit self, helper: HelperId, cause: Failure, is_slow: [Bool]) {
   require @seats[helper].process is :starting | :ready
 
   // Nothing that the old process loaded is taken to be in the new one.
   claim @seats[helper].holdings.loaded.is_empty()
-  claim every other: blocks.HelperId {
+  claim every other: HelperId {
     @is_waiting_for(other) == ((old self).is_waiting_for(other) and other != helper)
   }
 
@@ -273,7 +273,7 @@ pub fn Schedule.lose(edit self, helper: blocks.HelperId, cause: Failure, is_slow
 
 // A process may die of what it did before, as when it has memory for fewer blocks than its limit.
 // So before a tile is given up, it goes to that process's replacement, which has done nothing else.
-fn Schedule.needs_new_process(self, helper: blocks.HelperId, tile: Tile) -> Bool {
+fn Schedule.needs_new_process(self, helper: HelperId, tile: Tile) -> Bool {
   seat = @seats[helper]
   was_new = seat.process is :ready
     and seat.most_compared == 0
@@ -287,7 +287,7 @@ fn Schedule.needs_new_process(self, helper: blocks.HelperId, tile: Tile) -> Bool
 
 fn Schedule.retry_or_give_up(
   edit self,
-  helper: blocks.HelperId,
+  helper: HelperId,
   tile: Tile,
   cause: Failure,
   is_slow: [Bool],

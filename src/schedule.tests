@@ -1,4 +1,5 @@
 import random
+import ./blocks { Block }
 import ./eligibility { Eligibility }
 import ./genotype { Ploidy }
 import ./placement { Placement }
@@ -51,7 +52,7 @@ fn Team.dispatch(edit self) {
   }
 }
 
-fn Team.answer(edit self, helper: blocks.HelperId) {
+fn Team.answer(edit self, helper: HelperId) {
   edit fake = @helpers[helper]
   action = fake.owed.take() else return
   fake.is_slow = false
@@ -74,11 +75,11 @@ fn Team.answer(edit self, helper: blocks.HelperId) {
   expect @schedule.accept(helper, report)
 }
 
-fn Team.stall(edit self, helper: blocks.HelperId) {
+fn Team.stall(edit self, helper: HelperId) {
   @helpers[helper].is_slow = @helpers[helper].owed is not none
 }
 
-fn Team.kill(edit self, helper: blocks.HelperId, cause: Failure) {
+fn Team.kill(edit self, helper: HelperId, cause: Failure) {
   if not @helpers[helper].is_running { return }
   @helpers[helper] = FakeHelper {}
   failed_before = @failures()
@@ -99,7 +100,7 @@ fn Team.failures(self) -> Map<Tile, Failure> {
 }
 
 // Runs to the end, with `act` playing each helper that owes an answer.
-fn Team.finish_with(edit self, act: fn(edit Team, blocks.HelperId)) {
+fn Team.finish_with(edit self, act: fn(edit Team, HelperId)) {
   while not @schedule.is_finished() {
     @dispatch()
     expect @helpers.any(fake => fake.owed is not none)  // Or else the run would hang.
@@ -291,7 +292,7 @@ test "a tile that hangs every helper is tried three times, and then given up" {
 type Event = answer(Few, times: Few) | stall(Few) | kill(Few)
 
 // If one helper is named as healthy, it's never killed, and no other finishes a comparison.
-fn Team.play(edit self, events: [Event], rounds: Int, healthy: blocks.HelperId? = none) {
+fn Team.play(edit self, events: [Event], rounds: Int, healthy: HelperId? = none) {
   for _ in 0..rounds {
     for event in events {
       @dispatch()
