@@ -110,7 +110,7 @@ fn Team.finish_with(edit self, act: fn(edit Team, HelperId)) {
   }
 
   expect @schedule.ledger.outcomes.size == @tiles.size
-  expect @schedule.losses.all((_, count) => count <= 6)
+  expect @schedule.attempts.histories.all((_, history) => history.losses <= 6)
   for tile, outcome in @schedule.ledger.outcomes {
     expect @tiles.has(tile)
 

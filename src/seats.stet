@@ -1,5 +1,5 @@
 // One helper's place in the team, which a series of processes may fill.
-import ./blocks { Block, BlockLimit, Tile }
+import ./blocks { Block, BlockLimit, HelperId, Tile }
 import ./holdings { Holdings, Step }
 import ./ledger { Ledger }
 import ./routes { Route }
@@ -42,6 +42,11 @@ pub fn Seat.can_do_any_tile(self) -> Bool { @most_compared == 2 }
 
 // Whether it was left without any of the run's work when it last needed some.
 pub fn Seat.is_spare(self) -> Bool { @tile is none or @is_repeat }
+
+// Whether this process became ready, and has done nothing since but work on this tile.
+pub fn Seat.has_tried_only(self, tile: Tile) -> Bool {
+  @process is :ready and @most_compared == 0 and @holdings.loaded.all(block => tile.needs(block))
+}
 
 pub fn Seat.is_on_last_start(self) -> Bool {
   @process is :starting and @failed_starts + 1 >= max_failed_starts
@@ -101,4 +106,18 @@ pub fn Seat.vacate(edit self, tile: Tile?) {
   failed_starts = if @process is :starting { @failed_starts + 1 } else { 0 }
   process: ProcessState = if @is_on_last_start() { :retired } else { :absent }
   self = Seat { holdings: Holdings.new(@holdings.limit), process, tile, failed_starts }
+}
+
+// Returns the helpers that have been given this tile.
+pub fn workers_on(tile: Tile, team: [Seat]) -> List<HelperId> {
+  claim every helper: HelperId {
+    result.has(helper) == (helper < team.size and team[helper].tile == tile)
+  }
+
+  var workers = List<HelperId>()
+  for helper, seat in team {
+    if seat.tile == tile { workers.push(helper) }
+  }
+
+  workers
 }
