@@ -9,13 +9,14 @@ import system
 import tasks
 import unix
 import ./blocks { BlockLimit, Count }
-import ./eligibility { Eligibility, Ploidies, Role }
+import ./eligibility { Eligibility, Ploidies }
 import ./genotype { MarkerCount, Score }
 import ./helper
+import ./inputs { ChangedInput, InvalidInput, read_input }
 import ./partners { lowest_mean }
-import ./plants { InvalidInput, Plants }
+import ./plants { Plants }
 import ./results
-import ./roles
+import ./roles { InvalidRoles, read_roles }
 import ./runner
 import ./schedule
 import ./tables
@@ -102,44 +103,6 @@ fn scratch_file() -> io.File {
   }
 
   file_changes.create_unnamed(folder)
-}
-
-data ChangedInput { file: Text }
-
-// Fails if a named file changes while `parse` reads it. A pipe's size and time mean nothing.
-fn read_input<T: Owned>(
-  input: cli.FileOrDash,
-  parse: fn(take io.Reader) -> T fails InvalidInput | io.Error,
-) -> T {
-  path = input.path() else return parse(io.stdin())
-  file = io.open(path)
-  opened = file.stat()
-  if opened.kind is not :file { return parse(file.reader()) }
-
-  // A mix of two versions can look like a mistake that's in neither.
-  parsed = parse(file.reader()) catch e {
-    check_unchanged(file, opened)
-    fail e
-  }
-
-  check_unchanged(file, opened)
-  parsed
-}
-
-// This asks the open file and not its name, so renaming another file over it does no harm.
-fn check_unchanged(file: io.File, opened: io.Stat) {
-  now = file.stat()
-  if now.size != opened.size or now.modified != opened.modified {
-    fail ChangedInput { file: file.name }
-  }
-}
-
-data InvalidRoles { file: Text, mistake: InvalidInput }
-
-fn read_roles(file: cli.FileOrDash, names: [Text]) -> List<Role?> {
-  read_input(file, reader => roles.read(reader, names)) catch InvalidInput(mistake) {
-    fail InvalidRoles { file: file.text(), mistake }
-  }
 }
 
 fn fill_folder(

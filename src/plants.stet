@@ -1,9 +1,8 @@
 // The candidate parents. Only their names and ploidies stay in memory: the input is read once, a
 // plant at a time, into a scratch file of equal-sized records.
-import csv
 import io
-import system
 import ./genotype { Genotype, Ploidy }
+import ./inputs { InvalidInput, next_row, read_header }
 
 pub type Plants {
   pub readonly names: List<Text> = [],
@@ -16,8 +15,6 @@ pub type Plants {
   claim every name in @names {
     every byte in name.bytes { byte != '\r' and byte != '\n' }
   }
-
-pub data InvalidInput { line: Int, problem: LogLine }
 
 const header: List<Text> = ["plant", "ploidy", "calls"]
 
@@ -32,37 +29,6 @@ pub fn Plants.read(take input: io.Reader, take records: io.File) -> Plants {
   }
 
   plants
-}
-
-// Returns a reader for the rows that follow these column names.
-pub fn read_header(edit input: io.Reader, columns: [Text]) -> csv.LineReader {
-  var rows = csv.line_reader(',')
-  rows.max_row_bytes = system.no_limit
-  if not next_row(edit input, edit rows) or rows.row != columns {
-    expected = system.unquoted_line(columns.join(","))
-    fail InvalidInput { line: max(rows.line, 1), problem: "expected the header {expected}" }
-  }
-
-  rows
-}
-
-// Moves `rows` to the next row that isn't blank. Returns false at the end of the input.
-pub fn next_row(edit input: io.Reader, edit rows: csv.LineReader) -> Bool {
-  while input.read_line() is some(line) {
-    // The reader is given a blank line as an empty one, which it skips but still counts.
-    is_blank = line.all(byte => byte is ' ' | '\t')
-    var found = rows.add_line(if is_blank { line[..0] } else { line[..] })
-
-    // A row ends with its line, so that a stray quote can't draw the whole file into memory.
-    if found is :need_input { found = rows.end() }
-    match found {
-      :row => return true
-      :need_input => {}
-      :invalid(kind) => fail InvalidInput { line: rows.line, problem: "{kind.message()}" }
-    }
-  }
-
-  false
 }
 
 fn Plants.add(edit self, row: [Text], line: Int) {

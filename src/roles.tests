@@ -4,7 +4,7 @@ with Fs, Disk, FileInfo, FileControl = FakeDisk.new()
 
 fn read_text(text: Str) -> List<Role?> {
   Fs.files["roles.csv"] = copy text.bytes
-  read(io.reader("roles.csv"), ["a", "b", "Pisang, Lilin", "d", "e"])
+  parse(io.reader("roles.csv"), ["a", "b", "Pisang, Lilin", "d", "e"])
 }
 
 test "roles are read like the plants, in any order, and an unlisted plant has none" {
