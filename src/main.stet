@@ -10,7 +10,7 @@ import tasks
 import unix
 import ./blocks { BlockLimit, Count }
 import ./eligibility { Eligibility, Ploidies }
-import ./genotype { MarkerCount, Score }
+import ./genotype { MarkerCount }
 import ./helper
 import ./inputs { ChangedInput, InvalidInput, read_input }
 import ./partners { lowest_mean }
@@ -19,6 +19,7 @@ import ./results
 import ./roles { InvalidRoles, read_roles }
 import ./runner
 import ./schedule
+import ./summary { Summary, count_ineligible, find_least_related }
 import ./tables
 
 // Scores how closely every pair of banana plants is related.
@@ -81,17 +82,6 @@ claim before exec.start(command, _) {
       word == "{options.max_blocks}"
     }
   }
-}
-
-data Summary {
-  scored: Int,
-  unscored: Int,
-  below_minimum: Int,
-  ineligible: Int?,  // A run on all pairs doesn't report these.
-  min_shared: MarkerCount,
-  block_count: Int,
-  traffic: runner.Traffic,
-  lowest_mean: (Text, Score)?,  // That plant's name and its mean, if any plant has one.
 }
 
 // The file has no name, so it's gone however the run ends. /tmp is often in memory, which is short.
@@ -165,11 +155,12 @@ fn fill_folder(
   }
 
   candidates = read_input(input, reader => Plants.read(reader, scratch_file()))
-  given_roles = if options.roles is some(file) { read_roles(file, candidates.names) } else { none }
+  names = candidates.names
+  given_roles = if options.roles is some(file) { read_roles(file, names) } else { none }
   pairs = Eligibility.new(candidates.ploidies, given_roles, options.ploidies)
   min_shared = options.min_shared else results.default_min_shared(candidates.marker_count)
   team = runner.Options {
-    helper_count: min(options.helpers else Process.cpus().size, max(candidates.names.size, 1)),
+    helper_count: min(options.helpers else Process.cpus().size, max(names.size, 1)),
     max_blocks: options.max_blocks,
     block_size: options.block_size,
     patience: options.patience,
@@ -180,29 +171,23 @@ fn fill_folder(
   (found, traffic) = runner.run(team, candidates, pairs, scratch_file())
   var totals = tables.Totals { shortlists: [] }
   folder.add_file("scores.csv", add => {
-    totals = tables.write_scores(candidates.names, pairs, found, min_shared, options.partners, add)
+    totals = tables.write_scores(names, pairs, found, min_shared, options.partners, add)
   })
 
   folder.add_file(
     "partners.csv",
-    add => tables.write_partners(candidates.names, pairs, totals.shortlists, options.mean, add),
+    add => tables.write_partners(names, pairs, totals.shortlists, options.mean, add),
   )
 
-  all_pairs = candidates.names.size * (candidates.names.size - 1) / 2
   Summary {
     scored: totals.scored,
     unscored: totals.unscored,
-    below_minimum: totals.below_minimum,
-    ineligible: if pairs.is_restricted {
-      all_pairs - totals.scored - totals.unscored
-    } else {
-      none
-    },
-    min_shared,
     block_count: found.placement.layout.block_count(),
     traffic,
-    lowest_mean: lowest_mean(totals.shortlists)
-      .map(((plant, mean)) => (candidates.names[plant], mean)),
+    below_minimum: totals.below_minimum,
+    min_shared,
+    ineligible: count_ineligible(pairs, totals),
+    least_related: if options.mean { find_least_related(names, totals.shortlists) } else { none },
   }
 }
 
@@ -216,33 +201,6 @@ fn score(input: cli.FileOrDash, options: ScoreOptions) -> Summary {
   })
 
   summary else panic("a save that succeeds has filled its folder")
-}
-
-fn Summary.print(self, with_mean: Bool) {
-  scored = @scored.with_noun("pair", "pairs")
-  Console.print("{scored} scored, {@unscored.with_commas()} without a score")
-  blocks = @block_count.with_noun("block", "blocks")
-  loads = @traffic.loads.with_noun("load", "loads")
-  Console.print("{blocks}, {loads}, {@traffic.bytes.with_commas()} bytes of plants sent")
-
-  // The minimum has no commas, so that it can be copied to a command line.
-  if @below_minimum > 0 {
-    Console.print("{@below_minimum.with_noun("pair", "pairs")} below --min-shared {@min_shared}")
-  }
-
-  if @ineligible is some(count) {
-    Console.print("{count.with_noun("pair", "pairs")} not eligible")
-  }
-
-  if with_mean {
-    lowest = if @lowest_mean is some((name, mean)) {
-      "{tables.score_text(mean)}: {name}"
-    } else {
-      "NA"
-    }
-
-    Console.print("lowest mean relatedness {lowest}")
-  }
 }
 
 fn run_score(input: cli.FileOrDash, options: ScoreOptions) -> u8 {
@@ -261,7 +219,7 @@ fn run_score(input: cli.FileOrDash, options: ScoreOptions) -> u8 {
     }
   }
 
-  summary.print(options.mean)
+  summary.print()
   if summary.unscored == 0 { 0 } else { 1 }
 }
 
