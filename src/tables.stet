@@ -61,17 +61,17 @@ pub fn write_scores<E>(
     }
   } except [add]
 
-  claim before write_score_row(_, first, second, _, _, _) {
+  claim before write_score_row(_, first, second, _, _) {
     first < second
       and pairs.is_eligible(first, second)
-      and every write_score_row(_, a, b, _, _, _) returned _ {
+      and every write_score_row(_, a, b, _, _) returned _ {
         a < first or (a == first and b < second)
       }
   } except [add]
 
   // Each row has its own pair's verdict.
   claim never uses files except [files.read, add]
-  claim before write_score_row(_, first, second, verdict, _, _) {
+  claim before write_score_row(_, first, second, verdict, _) {
     every stored: List<u8> {
       if io.holds(found.scores.file.name, stored) {
         found.is_verdict(stored, min_shared, first, second, verdict)
@@ -91,8 +91,8 @@ pub fn write_scores<E>(
   claim if succeeds { result.has_own_verdicts(found, min_shared) } except [add]
 
   var totals = Totals { shortlists: List.filled(names.size, Shortlist.new(partner_count)) }
-  cells = names.map(name => name_cell(name))
-  add("plant_a,plant_b,relatedness,shared_markers,failure{role_heading(pairs)}\n")
+  sheet = Sheet.new(names, pairs)
+  add(sheet.header("plant_a,plant_b,relatedness,shared_markers,failure"))
   var strips = Strips.new(found, pairs.group_count())
   for first in 0..names.size {
     invariant has_rows_before(pairs, first, 0)
@@ -112,7 +112,7 @@ pub fn write_scores<E>(
         and is_read_from(strips, found, min_shared)
 
       verdict = strips.verdict(found, min_shared, group, first, second)
-      write_score_row(cells, first, second, verdict, pairs, add)
+      write_score_row(sheet, first, second, verdict, add)
       totals.shortlists[first].offer(second, verdict)
       totals.shortlists[second].offer(first, verdict)
       if verdict is :scored(_) { totals.scored += 1 } else { totals.unscored += 1 }
@@ -124,16 +124,18 @@ pub fn write_scores<E>(
 }
 
 fn write_score_row<E>(
-  cells: [Text],
+  sheet: Sheet,
   first: Plant,
   second: Plant,
   verdict: Verdict,
-  pairs: Eligibility,
   add: fn([u8]) fails E,
 ) {
-  role = role_cell(pairs, first, second)
-  add("{cells[first]},{cells[second]},{verdict_cells(verdict)}{role}\n")
+  cells = "{sheet.name_cells[first]},{sheet.name_cells[second]},{verdict_cells(verdict)}"
+  add(sheet.line(cells, () => sheet.role_cell(first, second)))
 }
+
+// A row of partners.csv. It has a rank and a partner, unless the plant has no scored partner.
+data PartnerRow { plant: Plant, ranked: (Count, Partner)?, unscored: Int, mean: Str }
 
 // A plant that has no scored partner still gets a row, so that it can't be overlooked, unless it
 // has no role.
@@ -148,75 +150,86 @@ pub fn write_partners<E>(
   claim if succeeds {
     every plant, shortlist in shortlists {
       every rank in 1..=shortlist.partners.size {
-        write_partner_row(plant: plant, rank: rank) returned _
+        any write_partner_row(_, row, _) returned _ { row.plant == plant and row.rank() == rank }
       }
     }
   } except [add]
 
-  claim before write_partner_row(_, plant, rank, partner, unscored, _, mean, _) {
-    shortlists.get(plant) is some(shortlist)
-      and shortlist.partners.get(rank - 1) == partner
-      and unscored == shortlist.unscored
-      and mean == mean_cell(with_mean, shortlist.mean())
-      and every write_partner_row(_, a, b, _, _, _, _, _) returned _ {
-        a < plant or (a == plant and b < rank)
+  claim before write_partner_row(used, row, _) {
+    shortlists.get(row.plant) is some(shortlist)
+      and (if row.ranked is some((rank, partner)) {
+        shortlist.partners.get(rank - 1) == partner
+      } else {
+        shortlist.partners.is_empty()
+      })
+      and row.unscored == shortlist.unscored
+      and row.mean == mean_cell(shortlist.mean())
+      and used.with_mean == with_mean
+      and every write_partner_row(_, earlier, _) returned _ {
+        earlier.plant < row.plant or (earlier.plant == row.plant and earlier.rank() < row.rank())
       }
   } except [add]
 
-  cells = names.map(name => name_cell(name))
-  last_headings = "{role_heading(pairs)}{mean_heading(with_mean)}"
-  add("plant,rank,partner,relatedness,shared_markers,unscored_partners{last_headings}\n")
+  sheet = Sheet.new(names, pairs, with_mean)
+  add(sheet.header("plant,rank,partner,relatedness,shared_markers,unscored_partners"))
   for plant, shortlist in shortlists {
-    mean = mean_cell(with_mean, shortlist.mean())
+    mean = mean_cell(shortlist.mean())
+    unranked = PartnerRow { plant, ranked: none, unscored: shortlist.unscored, mean }
     if shortlist.partners.is_empty() and pairs.parents[plant].role is not none {
-      role = role_cell(pairs, plant, none)
-      add("{cells[plant]},{missing},,{missing},{missing},{shortlist.unscored}{role}{mean}\n")
+      write_partner_row(sheet, unranked, add)
     }
 
     for index, partner in shortlist.partners {
-      write_partner_row(cells, plant, index + 1, partner, shortlist.unscored, pairs, mean, add)
+      write_partner_row(sheet, PartnerRow { ..unranked, ranked: (index + 1, partner) }, add)
     }
   }
 }
 
-fn write_partner_row<E>(
-  cells: [Text],
-  plant: Plant,
-  rank: Count,
-  partner: Partner,
-  unscored: Int,
-  pairs: Eligibility,
-  mean: Str,
-  add: fn([u8]) fails E,
-) {
-  ranked = "{rank},{cells[partner.plant]},{similarity_cells(partner.similarity)}"
-  add("{cells[plant]},{ranked},{unscored}{role_cell(pairs, plant, partner.plant)}{mean}\n")
+spec fn PartnerRow.rank(self) -> Int {
+  if @ranked is some((rank, _)) { rank } else { 0 }
 }
 
-// A run on all pairs has no column for roles, so these include the comma before it.
-fn role_heading(pairs: Eligibility) -> Str {
-  if pairs.is_restricted { ",role" } else { "" }
+fn write_partner_row<E>(sheet: Sheet, row: PartnerRow, add: fn([u8]) fails E) {
+  ranked = if row.ranked is some((rank, partner)) {
+    "{rank},{sheet.name_cells[partner.plant]},{similarity_cells(partner.similarity)}"
+  } else {
+    "{missing},,{missing},{missing}"
+  }
+
+  cells = "{sheet.name_cells[row.plant]},{ranked},{row.unscored}"
+  other = row.ranked.map(((_, partner)) => partner.plant)
+  add(sheet.line(cells, () => sheet.role_cell(row.plant, other), row.mean))
 }
 
-fn role_cell(pairs: Eligibility, plant: Plant, partner: Plant?) -> Text {
-  if not pairs.is_restricted { return "" }
-  other = partner else return ",{missing}"
-  role = pairs.role(plant, other) else panic("only an eligible pair gets a row")
-  ",{role.name}"
+// What it takes to lay out one table's lines.
+type Sheet { name_cells: List<Text>, pairs: read Eligibility, with_mean: Bool }
+
+fn Sheet.new(names: [Text], pairs: Eligibility, with_mean: Bool = false) -> Sheet {
+  Sheet { name_cells: names.map(name => name_cell(name)), pairs, with_mean }
 }
 
-// These include the comma too, since only a run with --mean has their column.
-fn mean_heading(with_mean: Bool) -> Str {
-  if with_mean { ",mean_relatedness" } else { "" }
+// Adds the optional columns that this table has to the cells that it always has. `role` is a
+// function so that a run on all pairs doesn't work one out for every row.
+fn Sheet.line(self, take cells: Text, role: fn() -> Str, mean: Str = missing) -> Text {
+  if @pairs.is_restricted { cells.add(",{role()}") }
+  if @with_mean { cells.add(",{mean}") }
+  cells.push('\n')
+  cells
 }
 
-fn mean_cell(with_mean: Bool, mean: Score?) -> Text {
+fn Sheet.header(self, headings: Str) -> Text { @line(headings, () => "role", "mean_relatedness") }
+
+fn Sheet.role_cell(self, plant: Plant, partner: Plant?) -> Str {
+  other = partner else return missing
+  role = @pairs.role(plant, other) else panic("only an eligible pair gets a row")
+  role.name
+}
+
+fn mean_cell(mean: Score?) -> Text {
   // A plant without a mean never has a number in its place.
-  claim if with_mean and mean is none { result == ",NA" }
+  claim if mean is none { result == "NA" }
 
-  if not with_mean { return "" }
-  score = mean else return ",{missing}"
-  ",{score_text(score)}"
+  if mean is some(score) { score_text(score) } else { missing }
 }
 
 // Names are the only cells that may need quotes.

@@ -14,7 +14,7 @@ spec fn has_rows_before(pairs: Eligibility, first: Int, second: Int) -> Bool {
         write_score_row(first: a, second: b) returned _
       }
     }
-  }) and (every write_score_row(_, a, b, _, _, _) returned _ { comes_before(a, b, first, second) })
+  }) and (every write_score_row(_, a, b, _, _) returned _ { comes_before(a, b, first, second) })
 }
 
 // Whether each shortlist has been offered just its plant's eligible pairs before this one.
