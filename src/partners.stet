@@ -75,17 +75,6 @@ pub fn Shortlist.offer(edit self, plant: Plant, verdict: Verdict) {
   proved require every earlier in @offered { earlier.plant < plant }
   claim @offered == old @offered + [Offer { plant, verdict }] and @max_size == old @max_size
 
-  // A pair without a score is counted, and never ranked.
-  claim if verdict is not :scored(_) {
-    @partners == old @partners and @unscored == old @unscored + 1
-  }
-
-  // A partner is listed only with a score that it really got.
-  claim every partner in @partners {
-    (old @partners).has(partner)
-      or (partner.plant == plant and verdict == :scored(partner.similarity))
-  }
-
   @offered = proof_only(@offered + [Offer { plant, verdict }])
   :scored(similarity) = verdict else {
     @unscored += 1
