@@ -29,8 +29,6 @@
     value silently dropped.
 
 ## Other rules
-- Two different plants are an eligible pair if one can be the seed parent and the other the pollen
-  parent, with their ploidies allowed that way round. A pair that works both ways is one pair.
 - The input may be `-`, for standard input. It needs its header. A line that's empty, or has only
   spaces or tabs, is skipped, even before the header, and still counts in line numbers. A line of
   commas is a mistake.
@@ -42,18 +40,13 @@
   mistake.
 - `--ploidies` has at least one cross, and no spaces or empty items. Its `x` is in lower case. A
   cross may be repeated within the list.
-- A ploidy is from 1 to 9. Names have to differ, are compared and written exactly as they're given,
-  and can't be blank or span lines: a line feed or a carriage return is refused, even in quotes.
-- Rows follow the input's order. Scores are rounded to six places, with halves going to the even
-  digit, and partners with the same rounded score are listed in the input's order.
-- A plant with no scored partner has one row in partners.csv, with `NA` for its rank, unless its
-  role is `none`.
+- Names have to differ, are compared exactly as they're given, and can't be blank or span lines: a
+  line feed or a carriage return is refused, even in quotes.
 - A failed tile fails all of its eligible pairs, with the way that its last helper was lost.
 - A helper that fails to start three times in a row isn't started again. If that leaves none, the
   tables are still written, and the remaining pairs say so.
 - `--patience` and `--timeout` are checked at least ten times a second. If the run is suspended, as
   by Ctrl-Z, at most 0.2 s of that pause counts toward them.
 - Helpers are started only when there's work for them, and there are never more than plants.
-- The output folder mustn't exist yet, and its parent must.
 - A run that's interrupted keeps no scores. After SIGKILL or a power cut, a hidden folder stays
   beside the output's place, until the next run with the same `--out` removes it.

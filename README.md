@@ -1,13 +1,16 @@
 # Every Pair of Parents
 
-`parents` gives every pair of candidate banana parents a relatedness score, or just the pairs that
-can be crossed, and lists each plant's least related partners. It's for marker data that doesn't fit
-in memory: helper processes hold a few blocks of plants each, and `parents` plans which ones, so
-that little has to be sent twice. It runs on Linux.
+`parents` helps banana breeders to choose parents that aren't closely related. It reads the plants'
+marker data, gives every pair a relatedness score, and lists each plant's least related partners.
 
-## Running it
-Build it with `stet build -o tmp/parents`, and then:
+It runs on Linux, and is made for marker data that doesn't fit in memory. Helper processes each hold
+a few *blocks* of plants, and `parents` plans which ones, so that little has to be sent twice. If a
+helper slows down or dies, the others take over its work.
 
+## Scoring every pair
+From the project's folder, these commands build the program and score three plants.
+
+    stet build -o tmp/parents
     cat > tmp/plants.csv <<END
     plant,ploidy,calls
     Calcutta 4,2,0012
@@ -16,8 +19,16 @@ Build it with `stet build -o tmp/parents`, and then:
     END
     tmp/parents score tmp/plants.csv --out tmp/crosses --partners 1
 
-`calls` has a character for each marker, in the same order for every plant: the number of copies of
-the alternate allele, or a dot for no call. The run makes a new folder with two tables.
+The input has a line for each plant, with its name, its ploidy from 1 to 9, and its calls. `calls`
+has a character for each marker, in the same order for every plant. That's the number of copies of
+the alternate allele, or a dot for no call. The run prints a summary:
+
+    2 pairs scored, 1 without a score
+    1 block, 1 load, 9 bytes of plants sent
+    1 pair below --min-shared 1
+
+It also makes the folder that `--out` names, and writes two tables there. That folder mustn't exist
+yet, and its parent must.
 
     ==> scores.csv <==
     plant_a,plant_b,relatedness,shared_markers,failure
@@ -33,26 +44,14 @@ the alternate allele, or a dot for no call. The run makes a new folder with two 
 
 Relatedness is identity by state: 1 minus the mean of |a / ploidy of A − b / ploidy of B| over the
 markers that were called in both plants. It isn't a kinship coefficient. A pair without a score has
-`NA` and a reason. Any of a plant's `unscored_partners` may be less related than those listed. Names
-are written exactly as they're given, so a spreadsheet may take one such as `=1+1` for a formula.
+`NA` and a reason. Any of a plant's `unscored_partners` may be less related than those listed. A
+plant with no scored partner has one row in partners.csv, with `NA` for its rank. Names are written
+exactly as they're given, so a spreadsheet may take one such as `=1+1` for a formula.
 
-A failed sample has so few calls that it can look unrelated by chance. So a pair needs a minimum of
-shared markers for a score: a quarter of the input's markers, rounded up, or 1,000 if that's less.
-That's a rule of thumb, and a poor sample just above it still has less certain scores than the rest.
-`--min-shared` replaces it, with a higher or a lower number. If any pairs have `too few shared
-markers`, the summary's third line counts them, as in `2 pairs below --min-shared 3`.
+The exit code is 0 if every pair in the tables has a score, and 1 if some have none, as in this
+example. It's 2 if the run failed.
 
-The exit code is 0 if every pair in the tables has a score, 1 if some have none, and 2 if the run
-failed. If only the closing summary can't be printed, the tables are there, and it's 101, or 141 for
-a closed pipe.
-
-If a named plants' or roles' file has another size or modification time after it's read than when it
-was opened, the run says that it changed, and exits with 2 before anything is compared. Renaming
-another file over it is harmless, and so is a change after it's read. This can't notice a
-half-written file whose writer has paused, or a change that keeps both the size and the time, as one
-may that puts the time back, goes through a memory mapping, or comes within the same tick of the
-disk's clock as the write before. Standard input and pipes aren't checked.
-
+## Options
 | Option | Default | |
 |-|-|-|
 | `--partners N` | 5 | How many partners to list for each plant |
@@ -69,12 +68,6 @@ disk's clock as the write before. Standard input and pipes aren't checked.
 
 Repeating an option that takes a value is a mistake, even with the same value, and exits with 2.
 
-A helper needs about max-blocks × block-size × markers / 2 bytes, which is 64 MB for a million
-markers. Scratch files in `$TMPDIR`, or else /var/tmp, take half a byte for each call and 12 bytes
-for each pair that's compared. On four cores, 1,000 plants of a million markers took 15 s, with no
-process over 65 MB, and 20,000 plants of 2,000 markers took 37 s, with none over 33 MB. The partners
-are ranked in memory, so listing all of them is costly: for 4,000 plants it took 28 s and 394 MB.
-
 ## Scoring only the crosses that can be made
 These two options work alone or together.
 - `--roles FILE` is CSV with the header `plant,role`, and is read like the plants' file. A role is
@@ -83,8 +76,8 @@ These two options work alone or together.
   parent's, each from 1 to 9.
 
 Two different plants are an *eligible* pair if one can be the seed parent and the other the pollen
-parent, with their ploidies allowed that way round. Without either option, every pair is. For the
-plants above, `--ploidies 3x2` gives:
+parent, with their ploidies allowed that way round. Without either option, every pair is. A pair
+that works both ways is still one pair. For the plants above, `--ploidies 3x2` gives:
 
     ==> scores.csv <==
     plant_a,plant_b,relatedness,shared_markers,failure,role
@@ -124,6 +117,45 @@ A pair without a score is left out of both the sum and the count, so that it isn
 plant with no scored pair, such as a failed sample or one in no eligible pair, has `NA`. Look at
 `unscored_partners` before you choose by a mean: Pisang Lilin's rests on one of its two pairs.
 
+A poor sample that's just above the minimum of shared markers can have the lowest mean by chance.
+Means also tend to rise with ploidy, so compare them within one ploidy.
+
+## Failed and poor samples
+A failed sample has so few calls that it can look unrelated by chance. So a pair needs a minimum of
+shared markers for a score: a quarter of the input's markers, rounded up, or 1,000 if that's less.
+That's a rule of thumb, and a poor sample just above it still has less certain scores than the rest.
+`--min-shared` replaces it, with a higher or a lower number. If any pairs have `too few shared
+markers`, the summary's third line counts them, as in `2 pairs below --min-shared 3`.
+
+## Memory, disk and time
+On four cores, 1,000 plants of a million markers took 15 s, with no process over 65 MB, and 20,000
+plants of 2,000 markers took 37 s, with none over 33 MB.
+- With blocks near the default size, a helper needs about max-blocks × block-size × markers / 2
+  bytes, which is 64 MB for a million markers.
+- That formula is wrong for large blocks, since it leaves out the scores of two blocks' pairs. For
+  4,000 plants of 2,000 markers with `--block-size 2000`, it gives 8 MB, but a helper took 165 MB
+  and the main process took 178 MB.
+- Small blocks with a high limit are slow. 4,000 plants in blocks of 4 took 9 s with
+  `--max-blocks 4`, and 22 s with `--max-blocks 500`.
+- The partners are ranked in memory, so listing all of them is costly. For 4,000 plants, that took
+  28 s and 394 MB.
+- Scratch files in `$TMPDIR`, or else /var/tmp, take half a byte for each call and 12 bytes for each
+  pair that's compared.
+
+## If something changes during a run
+Don't make the output folder while a run is going. The run never replaces anything, so it exits with
+2 when it comes to save its tables, and they're lost.
+
+If a named plants' or roles' file has another size or modification time after it's read than when it
+was opened, the run says that it changed, and exits with 2 before anything is compared. Renaming
+another file over it is harmless, and so is a change after it's read. This can't notice a
+half-written file whose writer has paused, or a change that keeps both the size and the time, as one
+may that puts the time back, goes through a memory mapping, or comes within the same tick of the
+disk's clock as the write before. Standard input and pipes aren't checked.
+
+If only the closing summary can't be printed, the tables are still saved. The exit code is then 101,
+or 141 for a closed pipe.
+
 ## How the work is planned
 A *tile* is all the pairs between two blocks, or within one. A helper with room for c blocks keeps
 c − 1 in place and passes the later ones through its last slot, so each load serves c − 1 tiles. An
@@ -141,7 +173,8 @@ never costs more than six.
 - If all the helpers that it's kept for are slow, a new one earns the attempt by an *audition*: it
   compares some other tile of two blocks first. So a hung helper isn't waited for. After six
   auditions have come to nothing, or if there's no tile for one, as in an input of two blocks, the
-  run does wait, for up to `--timeout`, since the slow helper may have all the memory.
+  run does wait, for up to `--timeout`, since the slow helper may have all the memory. A new helper
+  that repeats a slow one's tile counts toward those six.
 - Three helpers that hang on one tile may also keep a fourth waiting for `--timeout`. That stops one
   tile from hanging every helper.
 - If the helper that's lost on a third or later attempt had done other work, a new one tries too,
@@ -152,13 +185,11 @@ never costs more than six.
 If memory is short in both ways, for all the helpers and for each one's `--max-blocks`, some pairs
 can still fail with `helper died`. Lower `--helpers` or `--max-blocks` then.
 
+A run on all pairs puts every plant in a block and sends it to a helper, even if it's the only one.
 With `--roles` or `--ploidies`, only the plants of eligible pairs go into blocks, and only the tiles
 that have such a pair are compared. The groups with the most possible partners come first, so theirs
 are the blocks that stay in place. Where it saves loads, a group is moved along so that it begins a
 new set of c − 1 blocks, and other plants fill the gap.
-
-In src/, `placement`, `routes`, `backlog`, `holdings`, `ledger`, `paces` and `schedule` make those
-decisions without any input or output. `runner` and `link` handle the processes and pipes.
 
 ## Writing a helper
 A helper is started as `PROGRAM helper --max-blocks N`, and can't be kept in `$TMPDIR` or /var/tmp.
@@ -179,16 +210,21 @@ order, so a pair's score mustn't depend on which plant comes first.
 Whoever chooses a helper answers for it. Its word is taken, with no recomputing and no checksum, so
 if it answers `0:1` for plants that share no marker, or says `loaded` early, it's believed.
 
+Helpers are killed when a run ends, even one that succeeds, and have no time to clean up. So any
+temporary files that a helper has made are left behind.
+
 A run doesn't stop early when helpers keep hanging, since later tiles may still get scores. A helper
 that always hangs after `ready` costs three `--timeout`s for each tile. With the defaults, 1,000
 plants make 528 tiles, which can take up to 11 days and give no score. So try a new helper on a
 small input first, with a short `--timeout` such as `5s`.
 
 ## What's proved, and what's tested
-The proofs cover the stages that a score goes through, in runs that don't panic. The pipes and files
-between the stages are only tested.
+What's proved holds for every input, in any run that doesn't stop with a panic. What's only tested
+has been tried on examples and on generated cases. The proofs cover the stages that a score goes
+through, and the pipes and files between those stages are only tested. To check both, run
+`stet prove --thorough` and `stet test --thorough --scripts`.
 
-Proved of the scores:
+These things are proved of the scores:
 - A plant's calls are packed without any being changed, moved or invented. If the built-in helper
   accepts a plant's record, it gets that same plant.
 - The built-in helper's score is identity by state as defined above, rounded to the nearest
@@ -197,7 +233,7 @@ Proved of the scores:
 - Its answer has each pair's own score, at the position where the scheduler looks for that pair.
   That a block's plants are sent and kept in the right order is only tested.
 
-Proved of the eligible pairs:
+These are proved of the eligible pairs:
 - They follow the rule above, for the roles and ploidies that were read, and so does what each plant
   can be in its pair. Without either option, they're all the pairs.
 - With either option, the blocks have each plant that's in an eligible pair once, and no other, and
@@ -205,8 +241,9 @@ Proved of the eligible pairs:
 - Every eligible pair is in a planned tile, and with either option every planned tile has such a
   pair. That no other tile is compared is only tested.
 
-Proved of the values in the tables, if the scratch file doesn't change while it's read. Turning
-those values into text is only tested, and that includes writing `NA` for a missing score or mean.
+These are proved of the values in the tables, if the scratch file doesn't change while it's read.
+Turning those values into text is only tested, and that includes writing `NA` for a missing score or
+mean.
 - Every eligible pair gets exactly one row of scores.csv, in the input's order, and no other pair
   gets one. The row gets its tile's failure, or else that pair's own stored answer. An answer counts
   as a score just if the pair shares at least the minimum of markers.
@@ -226,7 +263,7 @@ those values into text is only tested, and that includes writing `NA` for a miss
   chosen just if no plant has a mean. Printing its name and mean is only tested.
 - No plant's name has a line feed or a carriage return in it.
 
-Proved of the helpers' work:
+These are proved of the helpers' work:
 - When the scheduling finishes, every tile that it was given has an outcome, which is its scores or
   a failure, in whatever order helpers answer, stall or die. An outcome is never replaced.
 - A tile gets scores only from the answer to a comparison that was asked for. It fails only after
@@ -248,28 +285,44 @@ Proved of the helpers' work:
   A check of those times ends just the helpers that have reached `--timeout`. The clock, how often
   it's checked, and `--patience` are only tested.
 
-Checked on every reply: it answers the request that was made, has a word for each pair, and has
-numbers in range. A helper that fails that check is replaced. The built-in helper also refuses to
+Every reply is checked as it arrives. It has to answer the request that was made, have a word for
+each pair, and have numbers in range, or its helper is replaced. The built-in helper also refuses to
 exceed its limit, or to compare a block that it lacks. Nothing checks a `--helper-program`'s
 arithmetic.
 
-Only tested:
-- Reading the plants, the roles and the list of ploidies, sending each block's own records, and that
-  the scratch files give back what was written. Whole runs of the built program are compared with an
-  exact plain version, and runs with roles or ploidies with a run on all pairs.
-- The row of a plant that has no scored partner, the `role` column, the summary and the exit code.
-- That whole runs give the same means for a shuffled input and other block sizes, and that `--mean`
-  changes nothing else in the tables, the summary, the exit code or the requests to a helper.
-- That every run ends, and that the others finish the work of a helper that stalls, dies or babbles.
-  With one or two helpers hung or slow, small runs end within five times `--patience`, even while
-  the others die of a bad block or of short memory.
-- That more helpers lose no pair that one would score, if each has memory for two blocks, or exits
-  after a few comparisons, or if there's memory for only some of them.
-- That an input that changes while it's read is refused, and so is a repeated option.
-- That healthy helpers' loads are within 15% of a lower bound, for 60 blocks, 1 or 4 helpers and
-  limits of 2, 4 and 8. For 4 and 8, they're also counted on the pipes of a whole run.
-- That 20 parents among 2,000 have each block sent once, and that one helper's loads are within 20%
-  of a lower bound for five mixes of large groups. The order of the groups is a rule of thumb, so
-  some mixes take more loads than the best order would.
-- That the tables appear whole and together and replace nothing, despite kills, power cuts and
-  failing disks, and that no helper outlives the run.
+The rest is only tested:
+- The plants, the roles and the list of ploidies are read correctly, each block is sent with its own
+  records, and the scratch files give back what was written. Whole runs of the built program are
+  compared with an exact plain version, and runs with roles or ploidies with a run on all pairs.
+- A plant that has no scored partner gets its row, and the `role` column, the summary and the exit
+  code are right.
+- Whole runs give the same means for a shuffled input and other block sizes, and `--mean` changes
+  nothing else in the tables, the summary, the exit code or the requests to a helper.
+- Every run ends, and the others finish the work of a helper that stalls, dies or babbles. With one
+  or two helpers hung or slow, small runs end within five times `--patience`, even while the others
+  die of a bad block or of short memory.
+- More helpers lose no pair that one would score, if each has memory for two blocks, or exits after
+  a few comparisons, or if there's memory for only some of them.
+- An input that changes while it's read is refused, and so is a repeated option.
+- Healthy helpers' loads are within 15% of a lower bound, for 60 blocks, 1 or 4 helpers and limits
+  of 2, 4 and 8. For 4 and 8, they're also counted on the pipes of a whole run.
+- For 20 parents among 2,000, each block is sent once. For five mixes of large groups, one helper's
+  loads are within 20% of a lower bound. The order of the groups is a rule of thumb, so some mixes
+  take more loads than the best order would.
+- The tables appear whole and together and replace nothing, despite kills, power cuts and failing
+  disks, and no helper outlives the run.
+
+## Finding your way in the code
+The modules are in src/, and NOTES.md has the rules that a change must keep.
+- `main` carries out what `command_line` describes, and `scoring` takes a run through its stages.
+- `plants` and `roles` read their files through `inputs`, and `eligibility` chooses the pairs.
+- `placement` puts the plants in blocks, and `schedule` decides what each helper does next. It keeps
+  the waiting tiles in `backlog` and `routes`, each helper's state in `seats` and `holdings`, and
+  the outcomes in `ledger`. `attempts` says who may try a tile and when it's given up, and `paces`
+  says who is slow. None of these does any input or output.
+- `runner` and `link` handle the processes and pipes. `helper` is at the other end, and `genotype`
+  has its arithmetic.
+- `results` stores the scores, `partners` ranks them, and `tables` and `summary` write them out.
+
+A module's tests are in it or beside it. Those in src/runs/ try whole runs on a simulated machine,
+with a file for each subject, and the scripts in test/ try the built program.
