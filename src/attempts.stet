@@ -52,7 +52,12 @@ pub fn Attempts.new(tiles: [Tile]) -> Attempts {
   Attempts { audition_blocks: max(full_blocks, min_audition_blocks) }
 }
 
-pub fn Attempts.history(self, tile: Tile) -> History { @histories.get(tile) else History {} }
+pub fn Attempts.history(self, tile: Tile) -> History {
+  // The schedule's claims count losses by this, so it mustn't invent any.
+  claim result.losses == (@histories.get(tile)?.losses else 0)
+
+  @histories.get(tile) else History {}
+}
 
 // If memory is short, each new process may die while the older ones are well. So a tile's third
 // attempt is kept for a process that has finished a tile as large, while there is one or may yet

@@ -211,6 +211,8 @@ fn Sheet.new(names: [Text], pairs: Eligibility, with_mean: Bool = false) -> Shee
 // Adds the optional columns that this table has to the cells that it always has. `role` is a
 // function so that a run on all pairs doesn't work one out for every row.
 fn Sheet.line(self, take cells: Text, role: fn() -> Str, mean: Str = missing) -> Text {
+  claim if @with_mean and mean == "NA" { result.ends_with(",NA\n") }
+
   if @pairs.is_restricted { cells.add(",{role()}") }
   if @with_mean { cells.add(",{mean}") }
   cells.push('\n')
